@@ -1,0 +1,124 @@
+// Reads the detailed memory map that Linux gives in /proc/PID/smaps.
+import ./memory { Kib, Permissions, Region }
+
+pub table Problem | message: Str {
+  not_a_region    | "expected a region, as in /proc/PID/smaps"
+  bad_amount      | "expected an amount in kB"
+  repeated        | "this region already has such a line"
+  not_detailed    | "this region lacks its Rss or Swap line: the map is cut short, or isn't smaps"
+  overfull        | "this region holds more memory than it has room for"
+  out_of_order    | "this region begins before the previous one ends"
+  rollup          | "this is smaps_rollup, which has no regions: use smaps"
+}
+
+pub data Invalid { line_number: Int, problem: Problem }
+
+// The lines of a region that say where its pages are. Rss leaves out hugetlb pages.
+table Amount      | key: Str {
+  rss             | "Rss:"
+  swap            | "Swap:"
+  shared_hugetlb  | "Shared_Hugetlb:"
+  private_hugetlb | "Private_Hugetlb:"
+}
+
+// A region whose lines are still being read.
+data Draft { line_number: Int, region: Region, amounts: [Kib?; 4] = [none; 4] }
+
+// Returns the regions in order of address.
+pub fn parse(text: [u8]) -> List<Region> {
+  var regions = List<Region>(), draft: Draft? = none, line_number = 0
+  for raw_line in text.split('\n') {
+    line_number += 1
+    line = raw_line.trim()
+    if line.is_empty() { continue }
+
+    (first_word, rest) = cut_word(line)
+    if first_word.ends_with(":") {
+      edit current = draft else fail Invalid { line_number, problem: :not_a_region }
+      current.add_field(first_word, rest) catch problem { fail Invalid { line_number, problem } }
+    } else {
+      region = parse_heading(line) else fail Invalid { line_number, problem: :not_a_region }
+      if region.label == "[rollup]" { fail Invalid { line_number, problem: :rollup } }
+      if draft.take() is some(previous) { append(edit regions, previous) }
+      draft = Draft { line_number, region }
+    }
+  }
+
+  if draft is some(last) { append(edit regions, last) }
+  regions
+}
+
+fn cut_word(line: [u8]) -> ([u8], [u8]) {
+  end = line.find_where(byte => byte.is_space()) else line.size
+  (line[..end], line[end..].trim_start())
+}
+
+// Reads a line such as "7f00-8f00 rw-p 00000000 00:00 0   [heap]".
+fn parse_heading(line: [u8]) -> Region? {
+  (range, after_range) = cut_word(line)
+  (permissions, after_permissions) = cut_word(after_range)
+  (offset, after_offset) = cut_word(after_permissions)
+  (device, after_device) = cut_word(after_offset)
+  (inode, label) = cut_word(after_device)
+  if not is_hex(offset) or not device.has(':') or inode.to_u64() is none { return none }
+
+  (low, high) = range.cut('-')
+  start = try parse_address(low)
+  end = try parse_address(try high)
+  if start >= end { return none }
+
+  Region { start, end, permissions: try parse_permissions(permissions), label: label.utf8_lossy() }
+}
+
+fn is_hex(word: [u8]) -> Bool {
+  not word.is_empty() and word.all(byte => byte.to_digit(16) is not none)
+}
+
+// Pages are at least 4 KiB, so an address is a page number followed by three zeros.
+fn parse_address(word: [u8]) -> Kib? {
+  page = try (try word.strip_suffix("000")).parse_digits(16)
+  Kib.of(try page.checked_mul(4))
+}
+
+fn parse_permissions(word: [u8]) -> Permissions? {
+  ['r' | '-', 'w' | '-', 'x' | '-', 'p' | 's'] = word else return none
+  [word[0], word[1], word[2], word[3]]
+}
+
+// Kernels keep adding fields, so those that aren't needed are skipped.
+fn Draft.add_field(edit self, key: [u8], value: [u8]) {
+  if key == "VmFlags:".bytes {
+    @region.flags = value.words().map(flag => flag.utf8_lossy())
+  } else if Amount.all.first_where(amount => amount.key.bytes == key) is some(amount) {
+    if @amounts[Int(amount)] is not none { fail Problem.repeated }
+    @amounts[Int(amount)] = parse_amount(value) else fail Problem.bad_amount
+  }
+}
+
+fn parse_amount(value: [u8]) -> Kib? {
+  Kib.of(try (try value.strip_suffix(" kB")).parse_digits(10))
+}
+
+fn Draft.amount(self, amount: Amount) -> Kib? { @amounts[Int(amount)] }
+
+fn Draft.finish(self) -> Region {
+  rss = @amount(:rss) else fail Problem.not_detailed
+  swap = @amount(:swap) else fail Problem.not_detailed
+  resident = rss + (@amount(:shared_hugetlb) else 0) + (@amount(:private_hugetlb) else 0)
+  size = @region.size()
+  if resident > size or swap > size { fail Problem.overfull }
+
+  // In a private mapping of shared memory, the kernel can count a page twice: the process's copy as
+  // resident, and the original as swapped. Where that shows, the page counts as resident.
+  Region { ..@region, resident, swapped: min(swap, size - resident) }
+}
+
+fn append(edit regions: List<Region>, draft: Draft) {
+  line_number = draft.line_number
+  region = draft.finish() catch problem { fail Invalid { line_number, problem } }
+  if regions.last() is some(previous) and region.start < previous.end {
+    fail Invalid { line_number, problem: :out_of_order }
+  }
+
+  regions.push(region)
+}
