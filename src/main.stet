@@ -2,7 +2,9 @@
 import cli
 import io
 import system
+import ./report
 import ./smaps
+import ./totals
 
 // Says what a process's unlabeled memory is probably for.
 data Options {
@@ -26,7 +28,7 @@ fn run(options: Options) -> Text {
 
   if regions.is_empty() { fail Refusal { message: "{name}: the map has no regions" } }
 
-  "{regions.size.with_noun("region", "regions")}\n"
+  report.summary(totals.add_up(regions.map(region => totals.Entry { region })))
 }
 
 fn main() -> u8 {

@@ -1,5 +1,6 @@
 // These tests run the real main on a simulated machine.
 import server/scenarios { CommandResult, run_command, start_command }
+import ./sketch { smaps_text }
 
 const tiny_map = "00001000-00009000 rw-p 00000000 00:00 0\nRss: 4 kB\nSwap: 8 kB\n"
 
@@ -13,8 +14,36 @@ fn refused(message: Str) -> CommandResult {
 
 test "reads a map from a file or from standard input" with scenarios {
   with_tool(() => {
-    expect run_command("tiny") == CommandResult { stdout: "1 region\n" }
+    expect run_command("tiny").stdout.contains("Of 32 KiB mapped, 12 KiB is in use")
     expect run_command("", input: tiny_map) == run_command("tiny")
+  })
+}
+
+test "shows each category, with the most used first" with scenarios {
+  input = smaps_text(
+    "r-xp 400 rss=100 label=/bin/laser, gap 4, rw-p 132 rss=120 swap=12 label=[heap], gap 4,"
+      + "r--p 2097152 rss=4, rw-p 64 label=[anon:beam]"
+  )
+  expected = """
+    PURPOSE       SOURCE  REGIONS     MAPPED   RESERVED  RESIDENT  SWAPPED
+    main heap     kernel        1        132          0       120       12
+    mapped files  kernel        1        400        300       100        0
+    unknown       -             1  2,097,152  2,097,148         4        0
+    [anon:beam]   kernel        1         64         64         0        0
+    total (KiB)                 4  2,097,748  2,097,512       224       12
+
+    Of 2.0 GiB mapped, 236 KiB is in use (resident or swapped), and 2.0 GiB is only reserved.
+
+    """
+  with_tool(() => {
+    expect run_command("", input: input) == CommandResult { stdout: expected }
+  })
+}
+
+test "a label can't send commands to the terminal" with scenarios {
+  with_tool(() => {
+    output = run_command("", input: smaps_text("rw-p 4 label=[anon:\u{1b}c]")).stdout
+    expect output.contains("[anon:\u{fffd}c]")
   })
 }
 

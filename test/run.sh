@@ -20,7 +20,7 @@ expect_text() {
 
 cat /proc/$$/smaps > shell.smaps
 expect_exit 0 "$PROGRAM" shell.smaps
-expect_text out "$(grep -c '^Rss:' shell.smaps) regions"
+expect_text out 'main stack'
 
 expect_exit 2 "$PROGRAM" missing
 expect_text err 'no such file or folder'
