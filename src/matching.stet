@@ -1,0 +1,140 @@
+// Finds every run of regions that a pattern fits, and scores it. The matches may overlap.
+import ./labels
+import ./memory { Permissions, Region }
+import ./patterns { Clue, Mask, Pattern, Range, Stacks, Test }
+
+// A pattern that fits the regions `first..end`. The numbers are positions in their lists.
+pub data Match { pattern: Size, first: Size, end: Size, points: Int, stacks: Int = 0 }
+  where first < end
+
+// Returns the matches that begin at each region, in the order of their patterns.
+pub fn find_all(regions: [Region], all_patterns: [Pattern]) -> List<List<Match>> {
+  List.filled_by(regions.size, first => matches_at(regions, first, all_patterns))
+}
+
+fn matches_at(regions: [Region], first: Size, all_patterns: [Pattern]) -> List<Match> {
+  var found = List<Match>()
+  for index, pattern in all_patterns {
+    end = first + pattern.parts.size
+    if end > regions.size or not is_unlabeled(regions, first, end) { continue }
+
+    run = Span { regions, first, end }
+    if has_shape(run, pattern) and score(run, pattern) is some(points) {
+      found.push(Match {
+        pattern: index,
+        first,
+        end,
+        points,
+        stacks: stacks_in(run, pattern.stacks),
+      })
+    }
+  }
+
+  found
+}
+
+fn is_unlabeled(regions: [Region], first: Size, end: Size) -> Bool {
+  regions[first..end].all(region => region.label.is_empty())
+}
+
+fn has_shape(run: Span, pattern: Pattern) -> Bool {
+  for offset, part in pattern.parts {
+    member = run.only(run.first + offset)
+    gap = member.gap_below()
+    is_placed = if part.gap is some(allowed) {
+      is_within(gap, allowed)
+    } else {
+      offset == 0 or gap == 0
+    }
+
+    if not is_placed or not member.passes_all(part.tests) { return false }
+  }
+
+  true
+}
+
+// Returns none if a clue rules the match out.
+fn score(run: Span, pattern: Pattern) -> Int? {
+  var total: Int = pattern.points
+  for clue in pattern.clues {
+    applies = subject_of(clue, run) is some(subject) and subject.passes_all(clue.tests)
+    match clue.effect {
+      :required => if not applies { return none }
+      :forbidden => if applies { return none }
+      :worth(points) => if applies { total += points }
+    }
+  }
+
+  total
+}
+
+// Returns none for a neighbor if no region touches the run on that side.
+fn subject_of(clue: Clue, run: Span) -> Span? {
+  match clue.subject {
+    :run => run
+    :member(offset) => run.only(run.first + offset)
+    :below => if run.first > 0 and run.gap_below() == 0 { run.only(run.first - 1) } else { none }
+    :above => if run.end < run.regions.size and run.gap_above() == 0 {
+      run.only(run.end)
+    } else {
+      none
+    }
+  }
+}
+
+fn stacks_in(run: Span, stacks: Stacks) -> Int {
+  match stacks {
+    :no_stack => 0
+    :one_stack => 1
+    :one_in_every(size) => run.size() / size
+  }
+}
+
+// The regions `first..end` of a whole map.
+data Span { regions: [Region], first: Size, end: Size } where first < end <= regions.size
+
+fn Span.only(self, at: Size) -> Span { Span { regions: @regions, first: at, end: at + 1 } }
+
+fn Span.members(self) -> [Region] { @regions[@first..@end] }
+
+// This leaves out any gaps.
+fn Span.size(self) -> Int { @members().sum(region => region.size()) }
+
+fn Span.gap_below(self) -> Int {
+  @regions[@first].start - (@regions.get(@first - 1)?.end else 0)
+}
+
+fn Span.gap_above(self) -> Int {
+  (@regions.get(@end)?.start else memory.address_space) - @regions[@end - 1].end
+}
+
+fn Span.passes_all(self, tests: [Test]) -> Bool { tests.all(each => @passes(each)) }
+
+fn Span.passes(self, condition: Test) -> Bool {
+  members = @members()
+  match condition {
+    :permissions(masks) => members.all(region => masks.any(mask => fits(region.permissions, mask)))
+    :size(ranges) => is_within(@size(), ranges)
+    :multiple(steps) => steps.any(step => @size() % step == 0)
+    :aligned(steps) => steps.any(step => members[0].start % step == 0)
+    :percent_used(ranges) => ranges.any(range => @has_percent_used(range))
+    :flag(flags) => members.all(region => flags.any(flag => region.flags.has(flag)))
+    :label(kinds) => members.all(region => kinds.has(labels.kind_of(region.label)))
+    :gap_below(ranges) => is_within(@gap_below(), ranges)
+    :gap_above(ranges) => is_within(@gap_above(), ranges)
+  }
+}
+
+// The share isn't rounded, so 0% means that not one page is in use.
+fn Span.has_percent_used(self, percent: Range) -> Bool {
+  in_use = @members().sum(region => region.in_use())
+  percent.low * @size() <= 100 * in_use <= percent.high * @size()
+}
+
+fn fits(permissions: Permissions, mask: Mask) -> Bool {
+  every i in 0..4 { mask[i] == '?' or mask[i] == permissions[i] }
+}
+
+fn is_within(value: Int, ranges: [Range]) -> Bool {
+  ranges.any(range => range.low <= value <= range.high)
+}
