@@ -2,13 +2,17 @@
 import cli
 import io
 import system
+import ./analysis
+import ./memory { Region }
+import ./pattern_file
+import ./patterns { Pattern }
 import ./report
 import ./smaps
-import ./totals
 
 // Says what a process's unlabeled memory is probably for.
 data Options {
-  file: cli.File?,  // a saved copy of /proc/PID/smaps, or else standard input is read
+  file: cli.File?,      // a saved copy of /proc/PID/smaps, or else standard input is read
+  patterns: cli.File?,  // use the patterns in this file
 }
 
 Options is cli.Cli { file as "FILE" }
@@ -16,9 +20,9 @@ Options is cli.Cli { file as "FILE" }
 // Why the input can't be used, in words for the user.
 data Refusal { message: Text }
 
-fn run(options: Options) -> Text {
-  name = options.file?.text() else "standard input"
-  text = io.reader_or_stdin(options.file?.path()).read_all() catch e {
+fn read_map(file: cli.File?) -> List<Region> {
+  name = file?.text() else "standard input"
+  text = io.reader_or_stdin(file?.path()).read_all() catch e {
     fail Refusal { message: e.unquoted() }
   }
 
@@ -28,7 +32,19 @@ fn run(options: Options) -> Text {
 
   if regions.is_empty() { fail Refusal { message: "{name}: the map has no regions" } }
 
-  report.summary(totals.add_up(regions.map(region => totals.Entry { region })))
+  regions
+}
+
+fn read_patterns(file: cli.File) -> List<Pattern> {
+  text = io.read_text(file.path()) catch e { fail Refusal { message: e.unquoted() } }
+  pattern_file.parse(text) catch e {
+    fail Refusal { message: "{file.text()}: line {e.line_number}: {e.message}" }
+  }
+}
+
+fn run(options: Options) -> Text {
+  all_patterns = if options.patterns is some(file) { read_patterns(file) } else { List<Pattern>() }
+  report.summary(analysis.analyze(read_map(options.file), all_patterns))
 }
 
 fn main() -> u8 {

@@ -1,5 +1,5 @@
 // These tests run the real main on a simulated machine.
-import server/scenarios { CommandResult, run_command, start_command }
+import server/scenarios { CommandResult, run_command, start_command, write_file }
 import ./sketch { smaps_text }
 
 const tiny_map = "00001000-00009000 rw-p 00000000 00:00 0\nRss: 4 kB\nSwap: 8 kB\n"
@@ -37,6 +37,30 @@ test "shows each category, with the most used first" with scenarios {
     """
   with_tool(() => {
     expect run_command("", input: input) == CommandResult { stdout: expected }
+  })
+}
+
+test "uses the user's patterns, but never against a label" with scenarios {
+  input = smaps_text("rw-p 64 rss=8, rw-p 64 rss=4 label=[heap], rw-p 32, r--p 64")
+  expected = """
+    PURPOSE      SOURCE  REGIONS  MAPPED  RESERVED  RESIDENT  SWAPPED
+    frames       guess         2      96        88         8        0
+    main heap    kernel        1      64        60         4        0
+    unknown      -             1      64        64         0        0
+    total (KiB)                4     224       212        12        0
+    """
+  with_tool(() => {
+    write_file("mine", "pattern frame\npurpose frames\npoints 1000000\nregion it perms=rw-p")
+    expect run_command("--patterns mine", input: input).stdout.starts_with(expected)
+  })
+}
+
+test "refuses patterns that are missing or damaged" with scenarios {
+  with_tool(() => {
+    expect run_command("tiny --patterns mine") == refused("mine: no such file or folder")
+    write_file("mine", "pattern frame\npoints many")
+    expect run_command("tiny --patterns mine")
+      == refused("mine: line 2: expected points from -1000000 to 1000000, not `many`")
   })
 }
 

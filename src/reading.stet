@@ -1,0 +1,34 @@
+// Picks a reading of the map: the matches that don't overlap and score the most points together.
+// A region that's in none of them stays unknown, and scores nothing.
+import ./matching { Match }
+
+// `options` has the matches that begin at each region. Where readings tie, this goes up from the
+// lowest address, and prefers to leave a region unknown, and then the pattern that's listed first.
+pub fn best(options: [List<Match>]) -> List<Match> {
+  ahead = best_scores_from(options)
+  var chosen = List<Match>(), at = 0
+  while at < options.size {
+    if ahead[at] == ahead[at + 1] {
+      at += 1
+    } else {
+      next = options[at].first_where(option => option.points + ahead[option.end] == ahead[at])
+        else panic("the best score comes from one of the matches")
+      chosen.push(next)
+      at = next.end
+    }
+  }
+
+  chosen
+}
+
+// Item `at` of the result is the most that the regions from `at` on can score.
+fn best_scores_from(options: [List<Match>]) -> List<Int> {
+  var ahead = List.filled(options.size + 1, 0)
+  for at in reverse 0..options.size {
+    var most = ahead[at + 1]
+    for option in options[at] { most = max(most, option.points + ahead[option.end]) }
+    ahead[at] = most
+  }
+
+  ahead
+}
