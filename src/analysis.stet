@@ -3,13 +3,13 @@ import ./matching
 import ./memory { Region }
 import ./patterns { Pattern }
 import ./reading
-import ./totals { Entry, Totals }
+import ./totals { Entry }
 
-pub fn analyze(regions: [Region], all_patterns: [Pattern]) -> Totals {
+pub fn analyze(regions: [Region], all_patterns: [Pattern]) -> List<Entry> {
   var entries = regions.map(region => Entry { region })
   for chosen in reading.best(matching.find_all(regions, all_patterns)) {
     for at in chosen.first..chosen.end { entries[at].guess = all_patterns[chosen.pattern].purpose }
   }
 
-  totals.add_up(entries)
+  entries
 }

@@ -8,11 +8,13 @@ import ./pattern_file
 import ./patterns { Pattern }
 import ./report
 import ./smaps
+import ./totals
 
 // Says what a process's unlabeled memory is probably for.
 data Options {
-  file: cli.File?,      // a saved copy of /proc/PID/smaps, or else standard input is read
-  patterns: cli.File?,  // use the patterns in this file
+  file: cli.File?,       // a saved copy of /proc/PID/smaps, or else standard input is read
+  patterns: cli.File?,   // use the patterns in this file, in place of the built-in ones
+  print_patterns: Bool,  // print the built-in patterns, as a start for your own
 }
 
 Options is cli.Cli { file as "FILE" }
@@ -43,8 +45,15 @@ fn read_patterns(file: cli.File) -> List<Pattern> {
 }
 
 fn run(options: Options) -> Text {
-  all_patterns = if options.patterns is some(file) { read_patterns(file) } else { List<Pattern>() }
-  report.summary(analysis.analyze(read_map(options.file), all_patterns))
+  if options.print_patterns { return pattern_file.builtin_text }
+
+  all_patterns = if options.patterns is some(file) {
+    read_patterns(file)
+  } else {
+    pattern_file.builtin()
+  }
+
+  report.summary(totals.add_up(analysis.analyze(read_map(options.file), all_patterns)))
 }
 
 fn main() -> u8 {

@@ -55,6 +55,17 @@ test "uses the user's patterns, but never against a label" with scenarios {
   })
 }
 
+test "the printed patterns can be edited and used" with scenarios {
+  input = smaps_text("rw-p 4000 rss=4000")
+  with_tool(() => {
+    printed = run_command("--print-patterns").stdout
+    write_file("same", printed)
+    expect run_command("--patterns same", input: input) == run_command("", input: input)
+    write_file("edited", printed.replace("purpose large buffers", "purpose camera frames"))
+    expect run_command("--patterns edited", input: input).stdout.contains("camera frames  guess")
+  })
+}
+
 test "refuses patterns that are missing or damaged" with scenarios {
   with_tool(() => {
     expect run_command("tiny --patterns mine") == refused("mine: no such file or folder")

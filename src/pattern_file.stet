@@ -1,4 +1,4 @@
-// Reads a file of patterns. README.md describes the format.
+// Reads a file of patterns. The top of builtin.patterns describes the format.
 import ./labels
 import ./memory { Kib }
 import ./patterns {
@@ -20,6 +20,12 @@ data Draft {
   parts: List<Part> = [],
   next_gap: List<Range>? = none,
   clues: List<Clue> = [],
+}
+
+pub const builtin_text: Str = embed "builtin.patterns"
+
+pub fn builtin() -> List<Pattern> {
+  parse(builtin_text) catch _ { panic("the built-in patterns are valid") }
 }
 
 pub fn parse(text: Str) -> List<Pattern> {

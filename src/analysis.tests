@@ -1,0 +1,50 @@
+// The built-in patterns, on shapes that were taken from real programs.
+import ./pattern_file
+import ./sketch { sketch }
+
+// Gives the last word of each region's purpose, or "-" if there's no guess.
+fn guesses(map: Str) -> Text {
+  analyze(sketch(map), pattern_file.builtin())
+    .map(entry => (entry.guess else "-").words().last() else "")
+    .join(" ")
+}
+
+test "stacks from glibc, musl and Java, with and without the flag of newer kernels" {
+  flag = each("", "flag=nh")
+  (guard, stack) = each((4, 8192), (64, 8192), (8, 128), (16, 1008))
+  one = "---p {guard}, rw-p {stack} rss=8 {flag}"
+  expect guesses("{one}, {one}, {one}") == "stacks stacks stacks stacks stacks stacks"
+}
+
+test "stacks of other shapes" {
+  expect guesses("---p 4, rwxp 8192 rss=8 flag=nh") == "stacks stacks"
+  expect guesses("rw-p 24588 rss=24 flag=nh") == "stacks"
+  expect guesses("rw-p 516 rss=8 flag=nh flag=gu") == "stacks"
+  expect guesses("---p 1048580, rw-p 8192 rss=8 flag=nh") == "reservations stacks"
+  expect guesses("---p 4, rw-p 8192 label=[stack:7]") == "stacks -"
+}
+
+test "allocator pools" {
+  expect guesses("at 65536, rw-p 132 flag=nr, ---p 65404 flag=nr") == "pools pools"
+  expect guesses("at 65536, rw-p 131072 rss=131072 flag=nr") == "pools"
+  expect guesses("at 65536, ---p 49152, rw-p 110592 rss=103000, ---p 36864") == "pools pools pools"
+  expect guesses("at 1024, rw-p 256 rss=256 flag=dc flag=nr") == "pools"
+  expect guesses("at 4096, rw-p 4096 rss=4096 flag=nr") == "pools"
+  expect guesses("rw-p 387072 rss=100, ---p 135168 flag=nr") == "pools pools"
+}
+
+test "generated code" {
+  expect guesses("r-xp 64, gap 4, rwxp 1024") == "code code"
+  expect guesses("---p 4 flag=nr, rwxp 240 flag=nr, ---p 521988 flag=nr") == "- code code"
+}
+
+test "buffers, static data and what's left" {
+  expect guesses("rw-p 40964 rss=40964, gap 4, rw-p 124") == "buffers -"
+  expect guesses("---p 4, rw-p 5000 rss=5000, ---p 4") == "buffers buffers buffers"
+  expect guesses("rw-p 8 label=/lib/libc.so, rw-p 360") == "- data"
+  expect guesses("r--p 8 label=/lib/libc.so, rw-p 360") == "- buffers"
+}
+
+test "a buffer doesn't take the guard of the stack above it" {
+  expect guesses("---p 4, rw-p 5000 rss=5000, ---p 4, rw-p 8192") == "- buffers stacks stacks"
+}
