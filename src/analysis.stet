@@ -2,14 +2,23 @@
 import ./matching
 import ./memory { Region }
 import ./patterns { Pattern }
-import ./reading
+import ./threads
 import ./totals { Entry }
 
-pub fn analyze(regions: [Region], all_patterns: [Pattern]) -> List<Entry> {
+pub data Analysis { entries: List<Entry>, thread_check: threads.Check }
+
+pub fn analyze(
+  regions: [Region],
+  all_patterns: [Pattern],
+  thread_count: threads.Count?,
+) -> Analysis {
+  options = matching.find_all(regions, all_patterns)
+  (chosen, thread_check) = threads.choose(regions, options, thread_count)
+
   var entries = regions.map(region => Entry { region })
-  for chosen in reading.best(matching.find_all(regions, all_patterns)) {
-    for at in chosen.first..chosen.end { entries[at].guess = all_patterns[chosen.pattern].purpose }
+  for found in chosen {
+    for at in found.first..found.end { entries[at].guess = all_patterns[found.pattern].purpose }
   }
 
-  entries
+  Analysis { entries, thread_check }
 }

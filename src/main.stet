@@ -8,13 +8,14 @@ import ./pattern_file
 import ./patterns { Pattern }
 import ./report
 import ./smaps
-import ./totals
+import ./threads
 
 // Says what a process's unlabeled memory is probably for.
 data Options {
-  file: cli.File?,       // a saved copy of /proc/PID/smaps, or else standard input is read
-  patterns: cli.File?,   // use the patterns in this file, in place of the built-in ones
-  print_patterns: Bool,  // print the built-in patterns, as a start for your own
+  file: cli.File?,          // a saved copy of /proc/PID/smaps, or else standard input is read
+  threads: threads.Count?,  // how many threads the process had when its map was saved
+  patterns: cli.File?,      // use the patterns in this file, in place of the built-in ones
+  print_patterns: Bool,     // print the built-in patterns, as a start for your own
 }
 
 Options is cli.Cli { file as "FILE" }
@@ -53,7 +54,7 @@ fn run(options: Options) -> Text {
     pattern_file.builtin()
   }
 
-  report.summary(totals.add_up(analysis.analyze(read_map(options.file), all_patterns)))
+  report.summary(analysis.analyze(read_map(options.file), all_patterns, options.threads))
 }
 
 fn main() -> u8 {

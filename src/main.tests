@@ -34,6 +34,8 @@ test "shows each category, with the most used first" with scenarios {
 
     Of 2.0 GiB mapped, 236 KiB is in use (resident or swapped), and 2.0 GiB is only reserved.
 
+    Threads: unknown. Stacks: 0 (0 labeled, 0 guessed). To check them, give --threads.
+
     """
   with_tool(() => {
     expect run_command("", input: input) == CommandResult { stdout: expected }
@@ -63,6 +65,29 @@ test "the printed patterns can be edited and used" with scenarios {
     expect run_command("--patterns same", input: input) == run_command("", input: input)
     write_file("edited", printed.replace("purpose large buffers", "purpose camera frames"))
     expect run_command("--patterns edited", input: input).stdout.contains("camera frames  guess")
+  })
+}
+
+// The first stack is clear. The second has merged with a buffer, as on an older kernel.
+const doubtful_map =
+  "---p 4, rw-p 8192 rss=8, ---p 4, rw-p 8500 rss=316, gap 64, rw-p 132 rss=12 label=[stack]"
+
+fn says(arguments: Str, text: Str) -> Bool {
+  run_command(arguments, input: smaps_text(doubtful_map)).stdout.contains(text)
+}
+
+test "checks the stacks against the thread count" with scenarios {
+  with_tool(() => {
+    expect says("--threads 2", "Threads: 2. Stacks: 2 (1 labeled, 1 guessed). They agree.\n")
+    expect says("--threads 2", "large buffers") and not says("--threads 2", "settled")
+    expect says(
+      "--threads 3",
+      "Threads: 3. Stacks: 3 (1 labeled, 2 guessed). They agree.\n"
+        + "The thread count settled close calls: shapes alone would guess 1.\n",
+    )
+    expect says("--threads 5", "Stacks: 3 (1 labeled, 2 guessed). MISMATCH: 2 stacks too few.")
+    expect says("--threads 1", "Stacks: 2 (1 labeled, 1 guessed). MISMATCH: 1 stack too many.")
+    expect run_command("tiny --threads 0").exit_code == 2
   })
 }
 

@@ -2,16 +2,25 @@
 // A region that's in none of them stays unknown, and scores nothing.
 import ./matching { Match }
 
+// Extra points for each match that holds a stack: `below` if it begins before the region `cut`, and
+// otherwise `rest`.
+pub data Tilt { cut: Int = 0, below: Int = 0, rest: Int = 0 }
+
+fn Tilt.worth(self, option: Match) -> Int {
+  if option.stacks == 0 { return option.points }
+  option.points + if option.first < @cut { @below } else { @rest }
+}
+
 // `options` has the matches that begin at each region. Where readings tie, this goes up from the
 // lowest address, and prefers to leave a region unknown, and then the pattern that's listed first.
-pub fn best(options: [List<Match>]) -> List<Match> {
-  ahead = best_scores_from(options)
+pub fn best(options: [List<Match>], tilt: Tilt = Tilt {}) -> List<Match> {
+  ahead = best_scores_from(options, tilt)
   var chosen = List<Match>(), at = 0
   while at < options.size {
     if ahead[at] == ahead[at + 1] {
       at += 1
     } else {
-      next = options[at].first_where(option => option.points + ahead[option.end] == ahead[at])
+      next = options[at].first_where(option => tilt.worth(option) + ahead[option.end] == ahead[at])
         else panic("the best score comes from one of the matches")
       chosen.push(next)
       at = next.end
@@ -22,11 +31,11 @@ pub fn best(options: [List<Match>]) -> List<Match> {
 }
 
 // Item `at` of the result is the most that the regions from `at` on can score.
-fn best_scores_from(options: [List<Match>]) -> List<Int> {
+fn best_scores_from(options: [List<Match>], tilt: Tilt) -> List<Int> {
   var ahead = List.filled(options.size + 1, 0)
   for at in reverse 0..options.size {
     var most = ahead[at + 1]
-    for option in options[at] { most = max(most, option.points + ahead[option.end]) }
+    for option in options[at] { most = max(most, tilt.worth(option) + ahead[option.end]) }
     ahead[at] = most
   }
 

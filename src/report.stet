@@ -1,20 +1,48 @@
 // Writes the findings for a person to read.
 import unicode
+import ./analysis { Analysis }
+import ./threads
 import ./totals { Category, Totals, Usage }
 
-pub fn summary(totals: Totals) -> Text {
+pub fn summary(found: Analysis) -> Text {
+  [usage_section(totals.add_up(found.entries)), thread_section(found.thread_check)].join("\n")
+}
+
+fn usage_section(sums: Totals) -> Text {
   var rows: List<List<Text>> = [
     ["PURPOSE", "SOURCE", "REGIONS", "MAPPED", "RESERVED", "RESIDENT", "SWAPPED"],
   ]
-  for entry in totals.by_category.entry_list().sorted_by(entry => weight_order(entry.value)) {
+  for entry in sums.by_category.entry_list().sorted_by(entry => weight_order(entry.value)) {
     rows.push(row([title(entry.key), source(entry.key)], entry.value))
   }
 
-  overall = totals.overall
+  overall = sums.overall
   rows.push(row(["total (KiB)", ""], overall))
   unicode.format_table(rows, [:left, :left, :right, :right, :right, :right, :right])
     + "\nOf {size_text(overall.mapped)} mapped, {size_text(overall.in_use())} is in use"
     + " (resident or swapped), and {size_text(overall.reserved())} is only reserved.\n"
+}
+
+fn thread_section(check: threads.Check) -> Text {
+  count = if check.threads is some(known) { "{known}" } else { "unknown" }
+  stacks = "{check.labeled + check.guessed} ({check.labeled} labeled, {check.guessed} guessed)"
+  var text = "Threads: {count}. Stacks: {stacks}. {verdict_text(check.verdict())}\n"
+  if check.guessed != check.by_shape {
+    text.add("The thread count settled close calls: shapes alone would guess {check.by_shape}.\n")
+  }
+
+  text
+}
+
+fn verdict_text(verdict: threads.Verdict) -> Text {
+  match verdict {
+    :unchecked => "To check them, give --threads."
+    :agrees => "They agree."
+    :missing(count) => "MISMATCH: {count.with_noun("stack", "stacks")} too few.\n"
+      + "A stack may be inside a pool or a buffer, as Go's are, or have a shape that no pattern has."
+    :extra(count) => "MISMATCH: {count.with_noun("stack", "stacks")} too many.\n"
+      + "A stack may be a coroutine's, or a finished thread's that was cached or never joined."
+  }
 }
 
 // Sorts what uses the most memory first, and then what maps the most.

@@ -1,0 +1,86 @@
+// Checks a reading against the number of threads, each of which should have one stack.
+import ./labels
+import ./matching { Match }
+import ./memory { Region }
+import ./reading { Tilt }
+
+// The most that the thread count can add to a stack's score, or take from it.
+const max_tilt = 10
+
+pub type Count = Int where 1 <= it <= 1 << 22  // Linux has no more ids than this.
+
+pub data Check {
+  threads: Count?,
+  labeled: Int,   // The stacks that the kernel labels.
+  guessed: Int,   // The stacks in the chosen reading.
+  by_shape: Int,  // What `guessed` would be if the thread count had no say.
+}
+
+pub type Verdict = unchecked | agrees | missing(Int) | extra(Int)
+
+pub fn Check.verdict(self) -> Verdict {
+  threads = @threads else return :unchecked
+  stacks = @labeled + @guessed
+  if stacks < threads { return :missing(threads - stacks) }
+  if stacks > threads { :extra(stacks - threads) } else { :agrees }
+}
+
+// Picks the reading, letting the thread count settle close calls.
+pub fn choose(regions: [Region], options: [List<Match>], threads: Count?) -> (List<Match>, Check) {
+  labeled = labeled_stacks(regions)
+  by_shape = reading.best(options)
+  chosen = if threads is some(count) {
+    settle(options, by_shape, count - labeled)
+  } else {
+    by_shape
+  }
+
+  (chosen, Check { threads, labeled, guessed: stacks_in(chosen), by_shape: stacks_in(by_shape) })
+}
+
+// A stack can be split into several regions, which then share its label.
+fn labeled_stacks(regions: [Region]) -> Int {
+  var seen = Set<Text>()
+  for region in regions {
+    if labels.kind_of(region.label) is some(:main_stack | :thread_stack) { seen.add(region.label) }
+  }
+
+  seen.size
+}
+
+fn stacks_in(chosen: [Match]) -> Int { chosen.sum(each => each.stacks) }
+
+// Searches for the gentlest tilt that gives the wanted number of stacks, so that the most doubtful
+// matches change first. If none does, it takes the reading that comes nearest.
+fn settle(options: [List<Match>], by_shape: [Match], wanted: Int) -> List<Match> {
+  direction = (wanted - stacks_in(by_shape)).sign()
+  if direction == 0 or options.is_empty() { return copy by_shape }
+
+  var too_gentle = 0, enough = max_tilt * options.size
+  while enough - too_gentle > 1 {
+    middle = too_gentle + (enough - too_gentle) / 2
+    shortfall = (wanted - stacks_in(tilted(options, direction, middle))) * direction
+    if shortfall > 0 { too_gentle = middle } else { enough = middle }
+  }
+
+  // One step can overshoot, as a match may hold many stacks.
+  var nearest = copy by_shape
+  for steps in [too_gentle, enough] {
+    other = tilted(options, direction, steps)
+    if (stacks_in(other) - wanted).abs() < (stacks_in(nearest) - wanted).abs() { nearest = other }
+  }
+
+  nearest
+}
+
+// Each step adds a point at one more region, so that equally doubtful stacks change one at a time.
+fn tilted(options: [List<Match>], direction: Int, steps: Int) -> List<Match> {
+  rounds = steps / options.size
+  tilt = Tilt {
+    cut: steps % options.size,
+    below: direction * (rounds + 1),
+    rest: direction * rounds,
+  }
+
+  reading.best(options, tilt)
+}

@@ -1,0 +1,63 @@
+import ./model { Draws }
+import ./sketch { sketch }
+
+// Each region could be a stack that's worth these points, or a buffer that's worth 30. Returns the
+// regions that are read as stacks.
+fn stacks_picked(points: [Int], thread_count: Count?) -> List<Int> {
+  options = List.filled_by(points.size, first => {
+    buffer = Match { pattern: 0, first, end: first + 1, points: 30 }
+    copy [buffer, Match { ..buffer, pattern: 1, points: points[first], stacks: 1 }][..]
+  })
+
+  (chosen, _) = choose([], options, thread_count)
+  chosen.filter(each => each.stacks > 0).map(each => Int(each.first))
+}
+
+test "the most doubtful matches change first, and clear ones never do" {
+  points = [25, 60, 33, 19, 28, 37, 41]
+  expect stacks_picked(points, none) == [1, 2, 5, 6]
+  expect stacks_picked(points, 4) == [1, 2, 5, 6]
+  expect stacks_picked(points, 5) == [1, 2, 4, 5, 6]
+  expect stacks_picked(points, each(6, 7, 100)) == [0, 1, 2, 4, 5, 6]
+  expect stacks_picked(points, 3) == [1, 5, 6]
+  expect stacks_picked(points, each(2, 1)) == [1, 6]
+}
+
+test "among equal doubts, only as many change as are needed" {
+  wanted = each(1..=5)
+  expect stacks_picked([each(27, 30, 33); 5], wanted).size == wanted
+}
+
+test "a region of many stacks isn't taken if that would miss by more" {
+  buffer = Match { pattern: 0, first: 0, end: 1, points: 30 }
+  merged = Match { ..buffer, pattern: 1, points: 28, stacks: 10 }
+  expect choose([], [[buffer, merged]], 2).0 == [buffer]
+  expect choose([], [[buffer, merged]], 9).0 == [merged]
+}
+
+test "each labeled stack counts once" {
+  regions = sketch(
+    "rw-p 4 label=[stack], ---p 4 label=[stack:7], rw-p 4 label=[stack:7], rw-p 4 label=[heap]"
+  )
+  expect choose(regions, [], 2).1 == Check { threads: 2, labeled: 2, guessed: 0, by_shape: 0 }
+}
+
+type FewThreads = Int where 1 <= it <= 6
+
+test "the count never makes the agreement worse, and costs at most 10 points a stack" (
+  draws: Draws,
+  count: FewThreads,
+) {
+  options = model.options_from(draws)
+  (chosen, check) = choose([], options, count)
+  expect model.all_readings(options).has(chosen)
+  expect check.guessed == chosen.sum(each => each.stacks)
+  expect (check.verdict() is :agrees) == (check.guessed == count)
+
+  (by_shape, _) = choose([], options, none)
+  expect check.by_shape == by_shape.sum(each => each.stacks)
+  expect chosen == by_shape or (check.guessed - count).abs() < (check.by_shape - count).abs()
+  changed = chosen.count(each => each.stacks > 0 and not by_shape.has(each))
+    + by_shape.count(each => each.stacks > 0 and not chosen.has(each))
+  expect model.points_of(chosen) >= model.top_score(options) - 10 * changed
+}
