@@ -1,24 +1,37 @@
 // Works out all that the report says about one map.
-import ./matching
+import ./matching { Match }
 import ./memory { Region }
 import ./patterns { Pattern }
+import ./rivals { Margin, Rival }
 import ./threads
 import ./totals { Entry }
 
-pub data Analysis { entries: List<Entry>, thread_check: threads.Check }
+// The lists have an item for each region.
+pub data Analysis { entries: List<Entry>, rivals: List<List<Rival>>, thread_check: threads.Check }
 
 pub fn analyze(
   regions: [Region],
   all_patterns: [Pattern],
   thread_count: threads.Count?,
+  margin: Margin,
 ) -> Analysis {
   options = matching.find_all(regions, all_patterns)
   (chosen, thread_check) = threads.choose(regions, options, thread_count)
+  picks = pick_for_each(regions.size, chosen)
+  purposes = all_patterns.map(pattern => pattern.purpose)
+  entries = List.filled_by(regions.size, at => {
+    Entry { region: regions[at], guess: picks[at].map(pick => purposes[pick.pattern]) }
+  })
 
-  var entries = regions.map(region => Entry { region })
-  for found in chosen {
-    for at in found.first..found.end { entries[at].guess = all_patterns[found.pattern].purpose }
+  Analysis { entries, rivals: rivals.find(options, picks, purposes, margin), thread_check }
+}
+
+fn pick_for_each(region_count: Size, chosen: [Match]) -> List<Match?> {
+  var picks = List<Match?>()
+  picks.grow_to(region_count, none)
+  for pick in chosen {
+    for at in pick.first..pick.end { picks[at] = pick }
   }
 
-  Analysis { entries, thread_check }
+  picks
 }

@@ -4,7 +4,7 @@ import ./sketch { sketch }
 
 // Gives the last word of each region's purpose, or "-" if there's no guess.
 fn guesses(map: Str) -> Text {
-  analyze(sketch(map), pattern_file.builtin(), none).entries
+  analyze(sketch(map), pattern_file.builtin(), none, 10).entries
     .map(entry => (entry.guess else "-").words().last() else "")
     .join(" ")
 }

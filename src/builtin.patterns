@@ -27,8 +27,8 @@
 #   gap-below=1M..   the unmapped space before it, and gap-above for the space after
 #
 # Commas separate alternatives, as in size=1M,8M. The matches that score the most together without
-# overlapping are picked, and a lead of 10 points or less is a close call. Of two patterns that tie,
-# the first wins.
+# overlapping are picked. Of two patterns that tie, the first wins. The thread count can add up to
+# 10 points to a stack or take as many away, and by default a rival within 10 points is shown.
 
 # ---- Thread stacks
 

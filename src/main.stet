@@ -7,15 +7,17 @@ import ./memory { Region }
 import ./pattern_file
 import ./patterns { Pattern }
 import ./report
+import ./rivals
 import ./smaps
 import ./threads
 
 // Says what a process's unlabeled memory is probably for.
 data Options {
-  file: cli.File?,          // a saved copy of /proc/PID/smaps, or else standard input is read
-  threads: threads.Count?,  // how many threads the process had when its map was saved
-  patterns: cli.File?,      // use the patterns in this file, in place of the built-in ones
-  print_patterns: Bool,     // print the built-in patterns, as a start for your own
+  file: cli.File?,             // a saved copy of /proc/PID/smaps, or else standard input is read
+  threads: threads.Count?,     // how many threads the process had when its map was saved
+  margin: rivals.Margin = 10,  // show rivals that are at most N points behind
+  patterns: cli.File?,         // use the patterns in this file, in place of the built-in ones
+  print_patterns: Bool,        // print the built-in patterns, as a start for your own
 }
 
 Options is cli.Cli { file as "FILE" }
@@ -54,7 +56,8 @@ fn run(options: Options) -> Text {
     pattern_file.builtin()
   }
 
-  report.summary(analysis.analyze(read_map(options.file), all_patterns, options.threads))
+  regions = read_map(options.file)
+  report.summary(analysis.analyze(regions, all_patterns, options.threads, options.margin))
 }
 
 fn main() -> u8 {

@@ -36,6 +36,8 @@ test "shows each category, with the most used first" with scenarios {
 
     Threads: unknown. Stacks: 0 (0 labeled, 0 guessed). To check them, give --threads.
 
+    No other reading comes close.
+
     """
   with_tool(() => {
     expect run_command("", input: input) == CommandResult { stdout: expected }
@@ -88,6 +90,27 @@ test "checks the stacks against the thread count" with scenarios {
     expect says("--threads 5", "Stacks: 3 (1 labeled, 2 guessed). MISMATCH: 2 stacks too few.")
     expect says("--threads 1", "Stacks: 2 (1 labeled, 1 guessed). MISMATCH: 1 stack too many.")
     expect run_command("tiny --threads 0").exit_code == 2
+  })
+}
+
+test "shows close rivals, including one that the thread count outweighed" with scenarios {
+  outweighed = """
+    Close rivals, and how many points their shapes score behind:
+    READ AS        COULD BE       REGIONS  MAPPED  RESERVED  RESIDENT  SWAPPED  BEHIND
+    thread stacks  large buffers        1   8,500     8,184       316        0       0
+    thread stacks  unknown              1       4         4         0        0       0
+
+    """
+  with_tool(() => {
+    expect says("--threads 3", outweighed)
+    expect says("--threads 2", "large buffers  thread stacks        1   8,500")
+
+    // Two stacks score 65. A fenced buffer and a plain one would score 50.
+    expect says("--threads 3 --margin 14", "large buffers        1   8,500")
+    expect says("--threads 3 --margin 15", "4  16,700    16,376       324        0  0 to 15\n")
+
+    full = smaps_text("---p 4, rw-p 300 rss=300, gap 4, rw-p 132 label=[stack]")
+    expect run_command("--threads 2", input: full).stdout.contains("300        0      -5\n")
   })
 }
 

@@ -41,3 +41,29 @@ fn best_scores_from(options: [List<Match>], tilt: Tilt) -> List<Int> {
 
   ahead
 }
+
+// Item `at` of the result is the most that the regions before `at` can score.
+fn best_scores_before(options: [List<Match>]) -> List<Int> {
+  var before = List.filled(options.size + 1, 0)
+  for at, starting_here in options {
+    before[at + 1] = max(before[at + 1], before[at])
+    for option in starting_here {
+      before[option.end] = max(before[option.end], before[at] + option.points)
+    }
+  }
+
+  before
+}
+
+// Answers how well the whole map can be read, by shape alone, once one choice is fixed.
+pub type Scores { before: List<Int>, ahead: List<Int> }
+
+pub fn Scores.new(options: [List<Match>]) -> Scores {
+  Scores { before: best_scores_before(options), ahead: best_scores_from(options, Tilt {}) }
+}
+
+// The top score among the readings that give the region `at` this match, or for none, no match.
+pub fn Scores.best_with(self, option: Match?, at: Size) -> Int {
+  fixed = option else return @before[at] + @ahead[at + 1]
+  @before[fixed.first] + fixed.points + @ahead[fixed.end]
+}

@@ -5,20 +5,19 @@ import ./threads
 import ./totals { Category, Totals, Usage }
 
 pub fn summary(found: Analysis) -> Text {
-  [usage_section(totals.add_up(found.entries)), thread_section(found.thread_check)].join("\n")
+  sums = totals.add_up(found.entries)
+  [usage_section(sums), thread_section(found.thread_check), rival_section(found)].join("\n")
 }
 
 fn usage_section(sums: Totals) -> Text {
-  var rows: List<List<Text>> = [
-    ["PURPOSE", "SOURCE", "REGIONS", "MAPPED", "RESERVED", "RESIDENT", "SWAPPED"],
-  ]
+  var rows: List<List<Text>> = [heading(["PURPOSE", "SOURCE"])]
   for entry in sums.by_category.entry_list().sorted_by(entry => weight_order(entry.value)) {
     rows.push(row([title(entry.key), source(entry.key)], entry.value))
   }
 
   overall = sums.overall
   rows.push(row(["total (KiB)", ""], overall))
-  unicode.format_table(rows, [:left, :left, :right, :right, :right, :right, :right])
+  usage_table(rows)
     + "\nOf {size_text(overall.mapped)} mapped, {size_text(overall.in_use())} is in use"
     + " (resident or swapped), and {size_text(overall.reserved())} is only reserved.\n"
 }
@@ -45,8 +44,45 @@ fn verdict_text(verdict: threads.Verdict) -> Text {
   }
 }
 
+// The regions that were read as one thing and could be another.
+data Doubt { usage: Usage = Usage {}, closest: Int, farthest: Int }
+
+fn rival_section(found: Analysis) -> Text {
+  var doubts = Map<(Text, Text), Doubt>()
+  for at, entry in found.entries {
+    for rival in found.rivals[at] {
+      key = (title(entry.category()), rival.purpose else "unknown")
+      edit doubt =
+        doubts.get_or_insert(key, Doubt { closest: rival.behind, farthest: rival.behind })
+      doubt.usage.add(entry.region)
+      doubt.closest = min(doubt.closest, rival.behind)
+      doubt.farthest = max(doubt.farthest, rival.behind)
+    }
+  }
+
+  if doubts.is_empty() { return "No other reading comes close.\n" }
+
+  var rows: List<List<Text>> = [heading(["READ AS", "COULD BE"]) + ["BEHIND"]]
+  for entry in doubts.entry_list().sorted_by(entry => weight_order(entry.value.usage)) {
+    Doubt { usage, closest, farthest } = entry.value
+    behind = if closest == farthest { "{closest}" } else { "{closest} to {farthest}" }
+    rows.push(row([entry.key.0, entry.key.1], usage) + [behind])
+  }
+
+  "Close rivals, and how many points their shapes score behind:\n" + usage_table(rows)
+}
+
 // Sorts what uses the most memory first, and then what maps the most.
 fn weight_order(usage: Usage) -> (Int, Int) { (-usage.in_use(), -usage.mapped) }
+
+// Each row has two names, and then numbers.
+fn usage_table(rows: [List<Text>]) -> Text {
+  unicode.format_table(rows, [:left, :left, :right, :right, :right, :right, :right, :right])
+}
+
+fn heading(take names: List<Text>) -> List<Text> {
+  names + ["REGIONS", "MAPPED", "RESERVED", "RESIDENT", "SWAPPED"]
+}
 
 fn row(take names: List<Text>, usage: Usage) -> List<Text> {
   numbers = [usage.regions, usage.mapped, usage.reserved(), usage.resident, usage.swapped]
