@@ -7,7 +7,12 @@ import ./threads
 import ./totals { Entry }
 
 // The lists have an item for each region.
-pub data Analysis { entries: List<Entry>, rivals: List<List<Rival>>, thread_check: threads.Check }
+pub data Analysis {
+  entries: List<Entry>,
+  picks: List<Match?>,
+  rivals: List<List<Rival>>,
+  thread_check: threads.Check,
+}
 
 pub fn analyze(
   regions: [Region],
@@ -23,7 +28,7 @@ pub fn analyze(
     Entry { region: regions[at], guess: picks[at].map(pick => purposes[pick.pattern]) }
   })
 
-  Analysis { entries, rivals: rivals.find(options, picks, purposes, margin), thread_check }
+  Analysis { entries, picks, rivals: rivals.find(options, picks, purposes, margin), thread_check }
 }
 
 fn pick_for_each(region_count: Size, chosen: [Match]) -> List<Match?> {

@@ -15,6 +15,7 @@ import ./threads
 data Options {
   file: cli.File?,             // a saved copy of /proc/PID/smaps, or else standard input is read
   threads: threads.Count?,     // how many threads the process had when its map was saved
+  regions: Bool,               // list every region, with the evidence for its purpose
   margin: rivals.Margin = 10,  // show rivals that are at most N points behind
   patterns: cli.File?,         // use the patterns in this file, in place of the built-in ones
   print_patterns: Bool,        // print the built-in patterns, as a start for your own
@@ -57,7 +58,9 @@ fn run(options: Options) -> Text {
   }
 
   regions = read_map(options.file)
-  report.summary(analysis.analyze(regions, all_patterns, options.threads, options.margin))
+  found = analysis.analyze(regions, all_patterns, options.threads, options.margin)
+  summary = report.summary(found)
+  if options.regions { "{report.listing(found, all_patterns)}\n{summary}" } else { summary }
 }
 
 fn main() -> u8 {

@@ -114,6 +114,24 @@ test "shows close rivals, including one that the thread count outweighed" with s
   })
 }
 
+test "--regions gives the evidence for each region, and then the summary" with scenarios {
+  listing = """
+    ADDRESSES                  PERMS  MAPPED  RESIDENT  SWAPPED  PURPOSE        EVIDENCE
+    7f0000001000-7f0000002000  ---p        4         0        0  thread stacks  guarded stack (guard), 45 points
+    7f0000002000-7f0000802000  rw-p    8,192         8        0  thread stacks  guarded stack (stack), 45 points
+    7f0000802000-7f0000803000  ---p        4         0        0  unknown        no match; or thread stacks, 0 behind
+    7f0000803000-7f0001050000  rw-p    8,500       316        0  large buffers  large buffer (buffer), 20 points; or thread stacks, 0 behind
+    7f0001060000-7f0001081000  rw-p      132        12        0  main stack     [stack]
+
+    """
+  input = smaps_text(doubtful_map)
+  with_tool(() => {
+    summary = run_command("", input: input).stdout
+    expect run_command("--regions", input: input)
+      == CommandResult { stdout: "{listing}\n{summary}" }
+  })
+}
+
 test "refuses patterns that are missing or damaged" with scenarios {
   with_tool(() => {
     expect run_command("tiny --patterns mine") == refused("mine: no such file or folder")

@@ -1,12 +1,52 @@
 // Writes the findings for a person to read.
 import unicode
 import ./analysis { Analysis }
+import ./memory { address_text }
+import ./patterns { Pattern }
 import ./threads
 import ./totals { Category, Totals, Usage }
 
 pub fn summary(found: Analysis) -> Text {
   sums = totals.add_up(found.entries)
   [usage_section(sums), thread_section(found.thread_check), rival_section(found)].join("\n")
+}
+
+// Lists every region, with the evidence for its purpose.
+pub fn listing(found: Analysis, all_patterns: [Pattern]) -> Text {
+  var rows: List<List<Text>> = [
+    ["ADDRESSES", "PERMS", "MAPPED", "RESIDENT", "SWAPPED", "PURPOSE", "EVIDENCE"],
+  ]
+  for at, entry in found.entries {
+    region = entry.region
+    rows.push([
+      "{address_text(region.start)}-{address_text(region.end)}",
+      region.permissions.utf8_lossy(),
+      region.size().with_commas(),
+      region.resident.with_commas(),
+      region.swapped.with_commas(),
+      title(entry.category()),
+      evidence(found, at, all_patterns),
+    ])
+  }
+
+  unicode.format_table(rows, [:left, :left, :right, :right, :right])
+}
+
+fn evidence(found: Analysis, at: Size, all_patterns: [Pattern]) -> Text {
+  label = found.entries[at].region.label
+  if not label.is_empty() { return label }
+
+  var text = "no match"
+  if found.picks[at] is some(pick) {
+    pattern = all_patterns[pick.pattern]
+    text = "{pattern.name} ({pattern.parts[at - pick.first].name}), {pick.points.with_noun("point", "points")}"
+  }
+
+  for rival in found.rivals[at] {
+    text.add("; or {rival.purpose else "unknown"}, {rival.behind} behind")
+  }
+
+  text
 }
 
 fn usage_section(sums: Totals) -> Text {
