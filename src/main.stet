@@ -3,6 +3,7 @@ import cli
 import io
 import system
 import ./analysis
+import ./live
 import ./memory { Region }
 import ./pattern_file
 import ./patterns { Pattern }
@@ -13,15 +14,18 @@ import ./threads
 
 // Says what a process's unlabeled memory is probably for.
 data Options {
-  file: cli.File?,             // a saved copy of /proc/PID/smaps, or else standard input is read
-  threads: threads.Count?,     // how many threads the process had when its map was saved
-  regions: Bool,               // list every region, with the evidence for its purpose
+  file: cli.File?,  // a saved copy of /proc/PID/smaps; with no FILE or --pid, standard input
+  pid: live.Pid?,  // read this running process
+  threads: threads.Count?,  // how many threads the process had when its map was saved
+  regions: Bool,  // list every region, with the evidence for its purpose
   margin: rivals.Margin = 10,  // show rivals that are at most N points behind
-  patterns: cli.File?,         // use the patterns in this file, in place of the built-in ones
-  print_patterns: Bool,        // print the built-in patterns, as a start for your own
+  patterns: cli.File?,  // use the patterns in this file, in place of the built-in ones
+  print_patterns: Bool,  // print the built-in patterns, as a start for your own
 }
+  where pid is none or (file is none and threads is none),
+    "--pid can't be used with FILE or --threads"
 
-Options is cli.Cli { file as "FILE" }
+Options is cli.Cli { file as "FILE", pid as "-p --pid" }
 
 // Why the input can't be used, in words for the user.
 data Refusal { message: Text }
@@ -41,6 +45,28 @@ fn read_map(file: cli.File?) -> List<Region> {
   regions
 }
 
+fn read_process(pid: live.Pid) -> (List<Region>, threads.Count?) {
+  snapshot = live.snapshot(pid) catch failure {
+    fail Refusal { message: "process {pid}: {failure_text(failure)}" }
+  }
+
+  if not snapshot.is_steady {
+    Log.line("anonmap: threads kept starting or ending, so the thread count may not fit the map")
+  }
+
+  (snapshot.regions, snapshot.thread_count)
+}
+
+fn failure_text(failure: live.Failure) -> Text {
+  match failure {
+    :no_process => "no such process"
+    :denied => "permission denied: run this as the process's user, or as root"
+    :no_memory => "it has no memory: it's a kernel thread, or it or its main thread has exited"
+    :kept_changing => "its map kept changing as it was read: pause it, or try again"
+    :unreadable(reason) => reason
+  }
+}
+
 fn read_patterns(file: cli.File) -> List<Pattern> {
   text = io.read_text(file.path()) catch e { fail Refusal { message: e.unquoted() } }
   pattern_file.parse(text) catch e {
@@ -57,8 +83,12 @@ fn run(options: Options) -> Text {
     pattern_file.builtin()
   }
 
-  regions = read_map(options.file)
-  found = analysis.analyze(regions, all_patterns, options.threads, options.margin)
+  (regions, thread_count) = match options.pid {
+    some(pid) => read_process(pid)
+    none => (read_map(options.file), options.threads)
+  }
+
+  found = analysis.analyze(regions, all_patterns, thread_count, options.margin)
   summary = report.summary(found)
   if options.regions { "{report.listing(found, all_patterns)}\n{summary}" } else { summary }
 }

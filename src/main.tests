@@ -132,6 +132,24 @@ test "--regions gives the evidence for each region, and then the summary" with s
   })
 }
 
+test "--pid reads the map and the thread count from /proc" with scenarios {
+  files = [
+    ("/proc/41/smaps", smaps_text(doubtful_map)),
+    ("/proc/41/status", "Name:\tThreads: 9\nVmSize:\t16832 kB\nThreads:\t3\n"),
+  ]
+  scenarios.run(
+    main,
+    autostart: false,
+    files: files.map(((path, text)) => (path, text.bytes)),
+    () => {
+      expect run_command("--pid 41") == run_command("--threads 3", input: smaps_text(doubtful_map))
+      expect run_command("--pid 42") == refused("process 42: no such process")
+      expect run_command("--pid 41 {each("tiny", "--threads 3")}")
+        == refused("--pid can't be used with FILE or --threads (see --help)")
+    },
+  )
+}
+
 test "refuses patterns that are missing or damaged" with scenarios {
   with_tool(() => {
     expect run_command("tiny --patterns mine") == refused("mine: no such file or folder")

@@ -1,0 +1,73 @@
+// Reads a running process's map and thread count from /proc, without stopping the process.
+import io
+import ./memory { Region }
+import ./smaps
+import ./threads
+
+// The kernel writes a map a few regions at a time, so a busy process can change it partway through.
+const max_attempts = 10
+
+pub type Pid = Int where 1 <= it <= 1 << 22  // Linux has no more ids than this.
+
+pub data Snapshot {
+  regions: List<Region>,
+  thread_count: threads.Count,
+  is_steady: Bool,  // The thread count was the same before and after the map was read.
+}
+
+pub type Failure = no_process | denied | no_memory | kept_changing | unreadable(Text)
+
+pub fn snapshot(pid: Pid) -> Snapshot {
+  var latest: Snapshot? = none
+  for _ in 0..max_attempts {
+    attempt = read_once(pid) else continue
+    if attempt.is_steady { return attempt }
+    latest = attempt
+  }
+
+  latest else fail Failure.kept_changing
+}
+
+// Returns none if regions overlap, which happens when they're resized or merged during the read.
+fn read_once(pid: Pid) -> Snapshot? {
+  count_before = read_thread_count(pid)
+  text = read_file("/proc/{pid}/smaps")
+
+  // If the process exits or execs, its map just ends early. This second look notices an exit.
+  thread_count = read_thread_count(pid)
+  regions = smaps.parse(text) catch e {
+    if e.problem is :out_of_order { return none }
+    fail Failure.unreadable("smaps: line {e.line_number}: {e.problem.message}")
+  }
+
+  if regions.is_empty() { return none }
+
+  Snapshot { regions, thread_count, is_steady: thread_count == count_before }
+}
+
+fn read_thread_count(pid: Pid) -> threads.Count {
+  status = read_file("/proc/{pid}/status")
+  if field(status, "VmSize:") is none { fail Failure.no_memory }
+  if field(status, "Threads:")?.to_int() is some(number)
+      and threads.Count.of(number) is some(count) {
+    return count
+  }
+
+  fail Failure.unreadable("status: there's no thread count")
+}
+
+fn field(status: [u8], key: Str) -> [u8]? {
+  for line in status.split('\n') {
+    if line.strip_prefix(key) is some(value) { return value.trim() }
+  }
+
+  none
+}
+
+fn read_file(path: Path) -> List<u8> {
+  io.read(path) catch e {
+    if e.reason is :missing { fail Failure.no_process }
+    if e.reason is :denied { fail Failure.denied }
+    fail Failure.unreadable(e.unquoted())
+  }
+}

@@ -1,0 +1,46 @@
+import system { FakeDisk }
+import ./sketch { smaps_text }
+
+with Fs, Disk, FileInfo, FileControl = FakeDisk.new()
+
+fn status(thread_count: Int) -> Text { "Name:\tlaser\nVmSize:\t  8 kB\nThreads:\t{thread_count}\n" }
+
+fn good_map() -> Text { smaps_text("rw-p 8 rss=4") }
+
+// The second region has grown over the first.
+fn torn_map() -> Text { smaps_text("rw-p 4") + good_map() }
+
+// Sets the three files that one attempt will read.
+fn next_attempt(before: Str, map: Str, after: Str) {
+  for text in [before, map, after] { Fs.read.answer_next(:ok(copy text.bytes)) }
+}
+
+test "reads again if the map was torn or the threads changed" {
+  next_attempt(status(2), torn_map(), status(2))
+  next_attempt(status(2), good_map(), status(3))
+  next_attempt(status(4), good_map(), status(4))
+  found = snapshot(7)
+  expect (found.regions.size, found.thread_count, found.is_steady) == (1, 4, true)
+}
+
+test "if the threads never settle, says so, and still gives the map" {
+  for _ in 0..max_attempts { next_attempt(status(2), good_map(), status(3)) }
+  found = snapshot(7)
+  expect (found.regions.size, found.thread_count, found.is_steady) == (1, 3, false)
+}
+
+test "never uses a torn map" {
+  for _ in 0..max_attempts { next_attempt(status(2), torn_map(), status(2)) }
+  expect snapshot(7) fails :kept_changing
+}
+
+test "never uses the map of a process that exited while it was read" {
+  next_attempt(status(2), good_map(), "Name:\tlaser\nState:\tZ (zombie)\nThreads:\t1\n")
+  expect snapshot(7) fails :no_memory
+}
+
+test "tells a refusal from a missing process" {
+  expect snapshot(7) fails :no_process
+  Fs.read.answer_next(:failed(:denied))
+  expect snapshot(7) fails :denied
+}

@@ -1,0 +1,57 @@
+// A program whose heap is small, and whose address space is gigabytes. It prints an address in each
+// thing that it makes, and what that thing is, and then waits for its input to close.
+#include <pthread.h>
+#include <semaphore.h>
+#include <stdio.h>
+#include <stdlib.h>
+#include <string.h>
+#include <sys/mman.h>
+#include <unistd.h>
+
+enum { worker_count = 6, mib = 1 << 20 };
+
+static sem_t started;
+
+static void tell(void *address, const char *purpose) { printf("%p %s\n", address, purpose); }
+
+static void *map(size_t size, int protection, int sharing) {
+  return mmap(NULL, size, protection, sharing | MAP_ANONYMOUS, -1, 0);
+}
+
+static void *work(void *unused) {
+  tell(&unused, "thread stacks");
+  tell(memset(malloc(1000), 1, 1000), "allocator pools");
+  sem_post(&started);
+  for (;;) pause();
+}
+
+int main(void) {
+  sem_init(&started, 0, 0);
+  tell(malloc(1000), "main heap");
+  for (int i = 0; i < worker_count; i++) {
+    pthread_t thread;
+    pthread_attr_t attributes;
+    pthread_attr_init(&attributes);
+    pthread_attr_setstacksize(&attributes, i % 2 ? 8 * mib : 2 * mib);
+    pthread_create(&thread, &attributes, work, NULL);
+    sem_wait(&started);
+  }
+
+  // Shared pages are put around each of these, so that they can't merge with their neighbors.
+  char *space = map(4096ul * mib, PROT_NONE, MAP_PRIVATE);
+  int fence = MAP_SHARED | MAP_ANONYMOUS | MAP_FIXED;
+  mprotect(space + mib, 40 * mib + 4096, PROT_READ | PROT_WRITE);
+  mprotect(space + 50 * mib, mib, PROT_READ | PROT_EXEC);
+  mmap(space, mib, PROT_READ, fence, -1, 0);
+  mmap(space + 41 * mib + 4096, 9 * mib - 4096, PROT_READ, fence, -1, 0);
+  mmap(space + 51 * mib, mib, PROT_READ, fence, -1, 0);
+  tell(space, "shared memory");
+  tell(memset(space + mib, 1, 40 * mib), "large buffers");
+  tell(space + 50 * mib, "generated code");
+  tell(space + 60 * mib, "bare reservations");
+
+  puts("ready");
+  fflush(stdout);
+  getchar();
+  return 0;
+}

@@ -1,0 +1,49 @@
+#!/usr/bin/env python3
+"""Runs the built program on a real process that knows what its own memory is for."""
+import os
+import platform
+import re
+import shutil
+import subprocess
+import sys
+from pathlib import Path
+
+if not shutil.which("cc") or platform.libc_ver()[0] != "glibc":
+    Path(os.environ["SKIP_FILE"]).write_text("this needs a C compiler and glibc")
+    sys.exit(0)
+
+
+def anonmap(*arguments):
+    return subprocess.check_output([os.environ["PROGRAM"], *map(str, arguments)], text=True)
+
+
+subprocess.check_call(["cc", "-pthread", "-o", "laser", Path(__file__).with_name("laser.c")])
+with subprocess.Popen("./laser", stdin=subprocess.PIPE, stdout=subprocess.PIPE, text=True) as laser:
+    truth = []
+    while (line := laser.stdout.readline()) != "ready\n":
+        address, purpose = line.strip().split(" ", 1)
+        truth.append((int(address, 16), purpose))
+
+    report = anonmap("--pid", laser.pid, "--regions")
+    saved = Path(f"/proc/{laser.pid}/smaps").read_text()
+
+rows = [re.split(r"  +", line) for line in report.splitlines()]
+regions = [row for row in rows if re.fullmatch(r"[0-9a-f]+-[0-9a-f]+", row[0])]
+for address, purpose in truth:
+    [row] = [r for r in regions if address in range(*(int(end, 16) for end in r[0].split("-")))]
+    assert row[5] == purpose, f"{address:x} is in {purpose}:\n{report}"
+
+assert re.search(r"Threads: 7\. Stacks: 7 .* They agree", report), report
+
+
+def kernel_sum(field):
+    return sum(map(int, re.findall(rf"^{field}: +(\d+) kB", saved, re.MULTILINE)))
+
+
+# The totals are compared on the saved map, as pages may come and go between two reads.
+Path("saved").write_text(saved)
+[total] = [line for line in anonmap("saved").splitlines() if line.startswith("total")]
+mapped, reserved, resident, swapped = (int(n.replace(",", "")) for n in total.split()[-4:])
+assert (mapped, resident, swapped) == (kernel_sum("Size"), kernel_sum("Rss"), kernel_sum("Swap"))
+assert mapped == reserved + resident + swapped
+assert mapped > 4 << 20 and 40 << 10 <= resident + swapped < 100 << 10, total
