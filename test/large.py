@@ -1,0 +1,28 @@
+#!/usr/bin/env python3
+"""Runs the built program on a map with as many regions as Linux allows by default.
+
+Every stack in it is doubtful, which is the most work for the thread count and the rivals.
+"""
+import os
+import subprocess
+import sys
+
+pairs = int(sys.argv[1]) if len(sys.argv) > 1 else 65_530 // 2
+threads = pairs // 3
+
+with open("large.smaps", "w") as smaps:
+    address = 0x1000_0000_1000
+    for permissions, size, resident in [("---p", 4, 0), ("rw-p", 300, 8)] * pairs:
+        end = address + size * 1024
+        smaps.write(f"{address:x}-{end:x} {permissions} 00000000 00:00 0\nSize: {size} kB\n")
+        smaps.write(f"Rss: {resident} kB\n" + "Other:                 0 kB\n" * 21)
+        smaps.write("Swap: 0 kB\nVmFlags: mr mw me\n")
+        address = end
+
+command = [os.environ["PROGRAM"], "large.smaps", "--threads", str(threads), "--regions"]
+report = subprocess.check_output(command, text=True, timeout=60).splitlines()
+summary = report[2 * pairs + 2 :]
+[total] = [line for line in summary if line.startswith("total")]
+assert total.split()[2:] == [f"{n * pairs:,}" for n in (2, 304, 296, 8, 0)], total
+assert f"Threads: {threads}. Stacks: {threads} (0 labeled, {threads} guessed). They agree." in summary
+assert any(line.startswith("Close rivals") for line in summary)
