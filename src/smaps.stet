@@ -26,6 +26,11 @@ data Draft { line_number: Int, region: Region, amounts: [Kib?; 4] = [none; 4] }
 
 // Returns the regions in order of address.
 pub fn parse(text: [u8]) -> List<Region> {
+  // No byte is in two regions.
+  claim if succeeds {
+    every i in 1..result.size { result[i - 1].end <= result[i].start }
+  }
+
   var regions = List<Region>(), draft: Draft? = none, line_number = 0
   for raw_line in text.split('\n') {
     line_number += 1

@@ -12,6 +12,15 @@ pub type Category =
 pub data Entry { region: Region, guess: Text? = none }
 
 pub fn Entry.category(self) -> Category {
+  // The kernel's categories hold just the labeled regions, and no guess affects which one.
+  claim (result is :labeled(_) | :named(_)) == not @region.label.is_empty()
+  claim if result is :labeled(kind) { labels.kind_of(@region.label) == kind }
+  claim if result is :named(label) { label == @region.label and labels.kind_of(label) == :named }
+  claim result != :labeled(:named)
+  claim if @region.label.is_empty() {
+    result == if @guess is some(purpose) { Category.guessed(purpose) } else { Category.unknown }
+  }
+
   match labels.kind_of(@region.label) {
     some(:named) => :named(@region.label)
     some(kind) => :labeled(kind)
@@ -25,7 +34,11 @@ pub data Usage { regions: Int = 0, mapped: Int = 0, resident: Int = 0, swapped: 
 pub fn Usage.in_use(self) -> Int { @resident + @swapped }
 
 // The address space that has no page behind it, in memory or in swap.
-pub fn Usage.reserved(self) -> Int { @mapped - @in_use() }
+pub fn Usage.reserved(self) -> Int {
+  claim result + @resident + @swapped == @mapped
+
+  @mapped - @in_use()
+}
 
 pub fn Usage.add(edit self, region: Region) {
   @regions += 1
@@ -36,7 +49,33 @@ pub fn Usage.add(edit self, region: Region) {
 
 pub data Totals { by_category: Map<Category, Usage>, overall: Usage }
 
+// The usage is that of just those entries that are in the category.
+spec fn is_usage_of(usage: Usage, entries: [Entry], category: Category) -> Bool {
+  usage.regions == entries.count(entry => entry.category() == category)
+    and usage.mapped == entries.sum(entry => if entry.category() == category {
+      entry.region.end - entry.region.start
+    } else {
+      0
+    })
+    and usage.resident
+      == entries.sum(entry => if entry.category() == category { entry.region.resident } else { 0 })
+    and usage.swapped
+      == entries.sum(entry => if entry.category() == category { entry.region.swapped } else { 0 })
+}
+
 pub fn add_up(entries: [Entry]) -> Totals {
+  claim every category: Category {
+    is_usage_of(result.by_category.get(category) else Usage {}, entries, category)
+  }
+
+  claim result.overall.mapped == entries.sum(entry => entry.region.end - entry.region.start)
+  claim result.overall.resident == entries.sum(entry => entry.region.resident)
+  claim result.overall.swapped == entries.sum(entry => entry.region.swapped)
+
+  // No byte is lost or counted twice, and no category uses more than it maps.
+  claim result.by_category.values().sum(usage => usage.mapped) == result.overall.mapped
+  claim every _, usage in result.by_category { usage.resident + usage.swapped <= usage.mapped }
+
   var by_category = Map<Category, Usage>(), overall = Usage {}
   for entry in entries {
     by_category.get_or_insert(entry.category(), Usage {}).add(entry.region)
