@@ -20,6 +20,10 @@ pub fn analyze(
   thread_count: threads.Count?,
   margin: Margin,
 ) -> Analysis {
+  // Each region is there once, as the kernel gave it.
+  claim result.entries.size == regions.size
+  claim every at in 0..regions.size { result.entries[at].region == regions[at] }
+
   options = matching.find_all(regions, all_patterns)
   (chosen, thread_check) = threads.choose(regions, options, thread_count)
   picks = pick_for_each(regions.size, chosen)

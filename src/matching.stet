@@ -7,12 +7,28 @@ import ./patterns { Clue, Mask, Pattern, Range, Stacks, Test }
 pub data Match { pattern: Size, first: Size, end: Size, points: Int, stacks: Int = 0 }
   where first < end
 
+// Each match is listed at its first region, and ends within the map.
+pub spec fn is_indexed(options: [List<Match>]) -> Bool {
+  every at in 0..options.size {
+    every option in options[at] { option.first == at and option.end <= options.size }
+  }
+}
+
 // Returns the matches that begin at each region, in the order of their patterns.
 pub fn find_all(regions: [Region], all_patterns: [Pattern]) -> List<List<Match>> {
+  claim result.size == regions.size and is_indexed(result)
+
   List.filled_by(regions.size, first => matches_at(regions, first, all_patterns))
 }
 
 fn matches_at(regions: [Region], first: Size, all_patterns: [Pattern]) -> List<Match> {
+  claim every found in result { found.first == first and found.end <= regions.size }
+
+  // No pattern ever takes in a region that the kernel labels.
+  claim every found in result {
+    every at in found.first..found.end { regions[at].label.is_empty() }
+  }
+
   var found = List<Match>()
   for index, pattern in all_patterns {
     end = first + pattern.parts.size

@@ -11,12 +11,47 @@ fn Tilt.worth(self, option: Match) -> Int {
   option.points + if option.first < @cut { @below } else { @rest }
 }
 
+// The matches are among the options, in order, and no two share a region.
+pub spec fn is_reading(chosen: [Match], options: [List<Match>]) -> Bool {
+  (every each in chosen { each.first < options.size and options[each.first].has(each) })
+    and every i in 1..chosen.size { chosen[i - 1].end <= chosen[i].first }
+}
+
+pub spec fn Tilt.exact_worth(self, option: Match) -> Int {
+  if option.stacks == 0 {
+    option.points
+  } else if option.first < @cut {
+    option.points + @below
+  } else {
+    option.points + @rest
+  }
+}
+
+pub spec fn score(chosen: [Match], tilt: Tilt) -> Int { chosen.sum(each => tilt.exact_worth(each)) }
+
 // `options` has the matches that begin at each region. Where readings tie, this goes up from the
 // lowest address, and prefers to leave a region unknown, and then the pattern that's listed first.
 pub fn best(options: [List<Match>], tilt: Tilt = Tilt {}) -> List<Match> {
+  proved require matching.is_indexed(options)
+  claim is_reading(result, options)
+
+  // No other reading scores more.
+  claim every other: [Match] {
+    if is_reading(other, options) { score(other, tilt) <= score(result, tilt) }
+  }
+
   ahead = best_scores_from(options, tilt)
+  prove every other: [Match] {
+    if is_reading(other, options) { score(other, tilt) <= ahead[0] }
+  } by {
+    bounds_every_reading(other, options, tilt, ahead, 0)
+  }
+
   var chosen = List<Match>(), at = 0
   while at < options.size {
+    invariant 0 <= at <= options.size and score(chosen, tilt) + ahead[at] == ahead[0]
+    invariant is_reading(chosen, options) and every each in chosen { each.end <= at }
+
     if ahead[at] == ahead[at + 1] {
       at += 1
     } else {
@@ -30,12 +65,60 @@ pub fn best(options: [List<Match>], tilt: Tilt = Tilt {}) -> List<Match> {
   chosen
 }
 
+// From `start` on, neither skipping a region nor taking a match can do better than `ahead` says.
+spec fn is_bound(ahead: [Int], options: [List<Match>], tilt: Tilt, start: Int) -> Bool {
+  ahead.size == options.size + 1
+    and 0 <= start
+    and ahead[options.size] == 0
+    and every at in start..options.size {
+      ahead[at + 1] <= ahead[at] and every option in options[at] {
+        option.end <= options.size and tilt.exact_worth(option) + ahead[option.end] <= ahead[at]
+      }
+    }
+}
+
+proof fn bounds_every_reading(
+  chosen: [Match],
+  options: [List<Match>],
+  tilt: Tilt,
+  ahead: [Int],
+  at: Int,
+) {
+  require matching.is_indexed(options), is_bound(ahead, options, tilt, 0), 0 <= at <= options.size
+  claim if is_reading(chosen, options) and (chosen.size == 0 or at <= chosen[0].first) {
+    score(chosen, tilt) <= ahead[at]
+  }
+
+  decreases options.size - at
+
+  if at < options.size and is_reading(chosen, options) {
+    if chosen.size > 0 and chosen[0].first == at {
+      bounds_every_reading(chosen[1..], options, tilt, ahead, chosen[0].end)
+    } else {
+      bounds_every_reading(chosen, options, tilt, ahead, at + 1)
+    }
+  }
+}
+
 // Item `at` of the result is the most that the regions from `at` on can score.
 fn best_scores_from(options: [List<Match>], tilt: Tilt) -> List<Int> {
+  proved require matching.is_indexed(options)
+  claim is_bound(result, options, tilt, 0)
+
   var ahead = List.filled(options.size + 1, 0)
   for at in reverse 0..options.size {
+    invariant is_bound(ahead, options, tilt, at)
+
     var most = ahead[at + 1]
-    for option in options[at] { most = max(most, tilt.worth(option) + ahead[option.end]) }
+    for index, option in options[at] {
+      invariant ahead[at + 1] <= most
+      invariant every seen in options[at][..index] {
+        tilt.exact_worth(seen) + ahead[seen.end] <= most
+      }
+
+      most = max(most, tilt.worth(option) + ahead[option.end])
+    }
+
     ahead[at] = most
   }
 
@@ -59,6 +142,8 @@ fn best_scores_before(options: [List<Match>]) -> List<Int> {
 pub type Scores { before: List<Int>, ahead: List<Int> }
 
 pub fn Scores.new(options: [List<Match>]) -> Scores {
+  proved require matching.is_indexed(options)
+
   Scores { before: best_scores_before(options), ahead: best_scores_from(options, Tilt {}) }
 }
 

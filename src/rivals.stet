@@ -19,6 +19,8 @@ pub fn find(
   purposes: [Text],
   margin: Margin,
 ) -> List<List<Rival>> {
+  proved require matching.is_indexed(options)
+
   scores = reading.Scores(options)
   var found = List.filled(options.size, List<Rival>())
   for first, starting_here in options {

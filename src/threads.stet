@@ -19,6 +19,9 @@ pub data Check {
 pub type Verdict = unchecked | agrees | missing(Int) | extra(Int)
 
 pub fn Check.verdict(self) -> Verdict {
+  claim (result is :agrees) == (@threads is some(count) and count == @labeled + @guessed)
+  claim (result is :unchecked) == (@threads is none)
+
   threads = @threads else return :unchecked
   stacks = @labeled + @guessed
   if stacks < threads { return :missing(threads - stacks) }
@@ -27,6 +30,12 @@ pub fn Check.verdict(self) -> Verdict {
 
 // Picks the reading, letting the thread count settle close calls.
 pub fn choose(regions: [Region], options: [List<Match>], threads: Count?) -> (List<Match>, Check) {
+  proved require matching.is_indexed(options)
+  claim reading.is_reading(result.0, options)
+
+  // What's checked is the reading that was chosen.
+  claim result.1.threads == threads and result.1.guessed == result.0.sum(each => each.stacks)
+
   labeled = labeled_stacks(regions)
   by_shape = reading.best(options)
   chosen = if threads is some(count) {
@@ -53,6 +62,13 @@ fn stacks_in(chosen: [Match]) -> Int { chosen.sum(each => each.stacks) }
 // Searches for the gentlest tilt that gives the wanted number of stacks, so that the most doubtful
 // matches change first. If none does, it takes the reading that comes nearest.
 fn settle(options: [List<Match>], by_shape: [Match], wanted: Int) -> List<Match> {
+  proved require matching.is_indexed(options), reading.is_reading(by_shape, options)
+  claim reading.is_reading(result, options)
+
+  // The shapes are only overruled for a reading that's nearer to the thread count.
+  claim result == by_shape
+    or (stacks_in(result) - wanted).abs() < (stacks_in(by_shape) - wanted).abs()
+
   direction = (wanted - stacks_in(by_shape)).sign()
   if direction == 0 or options.is_empty() { return copy by_shape }
 
@@ -75,6 +91,8 @@ fn settle(options: [List<Match>], by_shape: [Match], wanted: Int) -> List<Match>
 
 // Each step adds a point at one more region, so that equally doubtful stacks change one at a time.
 fn tilted(options: [List<Match>], direction: Int, steps: Int) -> List<Match> {
+  proved require matching.is_indexed(options)
+
   rounds = steps / options.size
   tilt = Tilt {
     cut: steps % options.size,
