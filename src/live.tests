@@ -44,3 +44,10 @@ test "tells a refusal from a missing process" {
   Fs.read.answer_next(:failed(:denied))
   expect snapshot(7) fails :denied
 }
+
+test "refuses files that aren't as the kernel writes them" {
+  next_attempt(status(2), "oops", status(2))
+  expect snapshot(7) fails :unreadable("smaps: line 1: expected a region, as in /proc/PID/smaps")
+  Fs.read.answer_next(:ok(copy "VmSize:\t8 kB\n".bytes))
+  expect snapshot(7) fails :unreadable("status: there's no thread count")
+}

@@ -150,6 +150,57 @@ test "--pid reads the map and the thread count from /proc" with scenarios {
   )
 }
 
+table Shape   | permissions: Str | size: Int {
+  guard       | "---p"           | 4
+  reservation | "---p"           | 65404
+  arena       | "rw-p"           | 132
+  stack       | "rw-p"           | 8192
+  code        | "rwxp"           | 1024
+}
+
+type Pages = Int where 0 <= it <= 40
+data Piece { shape: Shape, resident: Pages, swapped: Pages, is_heap: Bool, has_gap: Bool }
+type Pieces = List<Piece> where 1 <= it.size <= 12
+
+// Adds up the last five columns of the printed rows that begin this way.
+fn printed_sums(rows: [Str], prefix: Str) -> List<Int> {
+  var sums = List.filled(5, 0)
+  for row in rows.filter(row => row.starts_with(prefix)) {
+    for column, cell in row.words().list().last_items(5) {
+      sums[column] += cell.replace(",", "").to_int() else panic("expected a number")
+    }
+  }
+
+  sums
+}
+
+test "the printed rows add up to the map, whatever is guessed" (
+  pieces: Pieces,
+  thread_count: threads.Count,
+) with scenarios {
+  var map = "at 65536", whole = List.filled(5, 0), heap = List.filled(5, 0)
+  for piece in pieces {
+    size = piece.shape.size
+    resident = min(4 * piece.resident, size)
+    swapped = min(4 * piece.swapped, size - resident)
+    map.add(", {piece.shape.permissions} {size} rss={resident} swap={swapped}")
+    if piece.is_heap { map.add(" label=[heap]") }
+    if piece.has_gap { map.add(", gap 4") }
+    for column, amount in [1, size, size - resident - swapped, resident, swapped] {
+      whole[column] += amount
+      if piece.is_heap { heap[column] += amount }
+    }
+  }
+
+  with_tool(() => {
+    output = run_command("--threads {thread_count}", input: smaps_text(map)).stdout
+    rows = output.cut_text("\n\n").0.lines()
+    expect printed_sums(rows[1..rows.size - 1], "") == whole
+    expect printed_sums(rows, "total") == whole
+    expect printed_sums(rows, "main heap") == heap
+  })
+}
+
 test "refuses patterns that are missing or damaged" with scenarios {
   with_tool(() => {
     expect run_command("tiny --patterns mine") == refused("mine: no such file or folder")

@@ -27,6 +27,7 @@ pub spec fn Tilt.exact_worth(self, option: Match) -> Int {
   }
 }
 
+// What a reading scores. `exact_worth` is kept apart from `worth` so that each checks the other.
 pub spec fn score(chosen: [Match], tilt: Tilt) -> Int { chosen.sum(each => tilt.exact_worth(each)) }
 
 // `options` has the matches that begin at each region. Where readings tie, this goes up from the
@@ -77,6 +78,7 @@ spec fn is_bound(ahead: [Int], options: [List<Match>], tilt: Tilt, start: Int) -
     }
 }
 
+// Follows a reading up the map, a region or a match at a time.
 proof fn bounds_every_reading(
   chosen: [Match],
   options: [List<Match>],
@@ -107,6 +109,7 @@ fn best_scores_from(options: [List<Match>], tilt: Tilt) -> List<Int> {
 
   var ahead = List.filled(options.size + 1, 0)
   for at in reverse 0..options.size {
+    // The scores from here on are final.
     invariant is_bound(ahead, options, tilt, at)
 
     var most = ahead[at + 1]

@@ -20,6 +20,7 @@ pub fn find(
   margin: Margin,
 ) -> List<List<Rival>> {
   proved require matching.is_indexed(options)
+  require picks.size == options.size
 
   scores = reading.Scores(options)
   var found = List.filled(options.size, List<Rival>())

@@ -25,5 +25,13 @@ expect_text out 'main stack'
 expect_exit 2 "$PROGRAM" missing
 expect_text err 'no such file or folder'
 
+# The plain map has no amounts, which mustn't be taken for zeros.
+cat /proc/$$/maps > shell.maps
+expect_exit 2 "$PROGRAM" shell.maps
+expect_text err "isn't smaps"
+
+expect_exit 3 sh -c '"$PROGRAM" shell.smaps > /dev/full'
+expect_text err 'output was lost'
+
 expect_exit 0 "$PROGRAM" --help
 expect_text out usage
