@@ -16,3 +16,19 @@
 5. If the stacks don't agree with the thread count, I'm told.
 6. If another reading is nearly as good, I'm shown it.
 7. A damaged map or pattern file is refused, and never half used.
+
+## Other rules
+- Resident memory is the kernel's Rss plus hugetlb pages. A page that other processes share counts in
+  full, and so does one in a region that has since been made inaccessible.
+- If a region's Rss and Swap together exceed its size, the excess is taken off Swap. The kernel can
+  count a page of privately mapped shared memory as both.
+- A name that the program gave a region, such as `[anon:frames]`, is a kernel label, and gets its own
+  row. Known names of thread stacks share a row, and count as stacks.
+- A guard counts toward the purpose of what it guards. Unmapped gaps count toward nothing.
+- A match that scores 0 or less loses to "unknown", unless the thread count lifts it.
+- Among equally doubtful stacks, the thread count changes those at the lowest addresses first.
+- `--patterns` replaces all of the built-in patterns.
+- A running process isn't paused. It's read up to 10 times, until its regions don't overlap and its
+  thread count holds still. If only the count keeps moving, the report comes with a warning.
+- A saved map is refused if its regions overlap, or one lacks Rss or Swap. A map that ends early, but
+  after a region's Swap line, can't be told from a whole one.
