@@ -14,20 +14,25 @@ pub spec fn is_indexed(options: [List<Match>]) -> Bool {
   }
 }
 
+spec fn has_no_label(regions: [Region], found: Match) -> Bool {
+  found.end <= regions.size and every at in found.first..found.end { regions[at].label.is_empty() }
+}
+
 // Returns the matches that begin at each region, in the order of their patterns.
 pub fn find_all(regions: [Region], all_patterns: [Pattern]) -> List<List<Match>> {
   claim result.size == regions.size and is_indexed(result)
+
+  // No pattern ever takes in a region that the kernel labels.
+  claim every starting_here in result {
+    every found in starting_here { has_no_label(regions, found) }
+  }
 
   List.filled_by(regions.size, first => matches_at(regions, first, all_patterns))
 }
 
 fn matches_at(regions: [Region], first: Size, all_patterns: [Pattern]) -> List<Match> {
   claim every found in result { found.first == first and found.end <= regions.size }
-
-  // No pattern ever takes in a region that the kernel labels.
-  claim every found in result {
-    every at in found.first..found.end { regions[at].label.is_empty() }
-  }
+  claim every found in result { has_no_label(regions, found) }
 
   var found = List<Match>()
   for index, pattern in all_patterns {

@@ -36,6 +36,13 @@ pub fn choose(regions: [Region], options: [List<Match>], threads: Count?) -> (Li
   // What's checked is the reading that was chosen.
   claim result.1.threads == threads and result.1.guessed == result.0.sum(each => each.stacks)
 
+  // The best reading by shape stands, unless the chosen one is nearer to the thread count.
+  claim result.1.by_shape == reading.best(options).sum(each => each.stacks)
+  claim result.0 == reading.best(options)
+    or (threads is some(count)
+      and (result.1.labeled + result.1.guessed - count).abs()
+        < (result.1.labeled + result.1.by_shape - count).abs())
+
   labeled = labeled_stacks(regions)
   by_shape = reading.best(options)
   chosen = if threads is some(count) {
