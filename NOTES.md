@@ -28,7 +28,14 @@
 - A match that scores 0 or less loses to "unknown", unless the thread count lifts it.
 - Among equally doubtful stacks, the thread count changes those at the lowest addresses first.
 - `--patterns` replaces all of the built-in patterns.
-- A running process isn't paused. It's read up to 10 times, until its regions don't overlap and its
-  thread count holds still. If only the count keeps moving, the report comes with a warning.
-- A saved map is refused if its regions overlap, or one lacks Rss or Swap. A map that ends early, but
-  after a region's Swap line, can't be told from a whole one.
+- A running process isn't paused. It's read up to 10 times, until its regions don't overlap, their
+  sizes agree and its thread count holds still. If only the count keeps moving, the report comes with
+  a warning.
+- A saved map is refused if its regions overlap, or one lacks Rss or Swap. Of the other lines that are
+  read (Size, VmFlags and the two for hugetlb), every region has to have the same ones. None of these
+  may come twice in a region.
+- Size has to agree with the addresses. A stack that grows down may have one page more, which is how
+  Linux showed its guard page before 4.12.
+- A map's last line has to end with a newline, or else with "kB".
+- A map that's cut between two regions can't be told from a whole one. Nor can one that's cut between
+  lines, after a Swap line, if no VmFlags line has come yet.

@@ -28,7 +28,7 @@ pub fn snapshot(pid: Pid) -> Snapshot {
   latest else fail Failure.kept_changing
 }
 
-// Returns none if regions overlap, which happens when they're resized or merged during the read.
+// Returns none if regions overlap or a Size is off, as when they're resized during the read.
 fn read_once(pid: Pid) -> Snapshot? {
   count_before = read_thread_count(pid)
   text = read_file("/proc/{pid}/smaps")
@@ -36,7 +36,7 @@ fn read_once(pid: Pid) -> Snapshot? {
   // If the process exits or execs, its map just ends early. This second look notices an exit.
   thread_count = read_thread_count(pid)
   regions = smaps.parse(text) catch e {
-    if e.problem is :out_of_order { return none }
+    if e.problem is :out_of_order | :wrong_size { return none }
     fail Failure.unreadable("smaps: line {e.line_number}: {e.problem.message}")
   }
 

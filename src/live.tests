@@ -23,6 +23,13 @@ test "reads again if the map was torn or the threads changed" {
   expect (found.regions.size, found.thread_count, found.is_steady) == (1, 4, true)
 }
 
+test "reads again if a stack grew between its addresses and its Size" {
+  next_attempt(status(2), good_map().replace("Size: 8", "Size: 12"), status(2))
+  next_attempt(status(2), "", status(2))
+  next_attempt(status(2), good_map(), status(2))
+  expect snapshot(7).regions.size == 1
+}
+
 test "if the threads never settle, says so, and still gives the map" {
   for _ in 0..max_attempts { next_attempt(status(2), good_map(), status(3)) }
   found = snapshot(7)

@@ -226,6 +226,22 @@ test "refuses a map that's missing, empty or damaged" with scenarios {
   })
 }
 
+test "refuses a map that's cut short, or whose lines disagree" with scenarios {
+  map = smaps_text("rw-p 8 flag=ac, rw-p 16 flag=nr")
+  (damaged, message) = each(
+    (
+      map.replace("VmFlags: nr\n", "SwapPss:   "),
+      "6: this region's lines aren't those of the first: the map is cut short, or damaged",
+    ),
+    (map.replace("nr\n", "n"), "10: this line has no end: the map is cut short"),
+    (map.replace("Size: 16", "Size: 20"), "6: this region's Size disagrees with its addresses"),
+    (map + "VmFlags: nh\n", "11: this region already has such a line"),
+  )
+  with_tool(() => {
+    expect run_command("", input: damaged) == refused("standard input: line {message}")
+  })
+}
+
 test "a reader that goes away ends the tool with 141" with scenarios {
   with_tool(() => {
     process = start_command("tiny")

@@ -6,6 +6,9 @@ pub table Problem | message: Str {
   bad_amount      | "expected an amount in kB"
   repeated        | "this region already has such a line"
   not_detailed    | "this region lacks its Rss or Swap line: the map is cut short, or isn't smaps"
+  uneven          | "this region's lines aren't those of the first: the map is cut short, or damaged"
+  unfinished      | "this line has no end: the map is cut short"
+  wrong_size      | "this region's Size disagrees with its addresses"
   overfull        | "this region holds more memory than it has room for"
   out_of_order    | "this region begins before the previous one ends"
   rollup          | "this is smaps_rollup, which has no regions: use smaps"
@@ -13,8 +16,10 @@ pub table Problem | message: Str {
 
 pub data Invalid { line_number: Int, problem: Problem }
 
-// The lines of a region that say where its pages are. Rss leaves out hugetlb pages.
+// The lines of a region that say how large it is and where its pages are. Rss leaves out hugetlb
+// pages.
 table Amount      | key: Str {
+  size            | "Size:"
   rss             | "Rss:"
   swap            | "Swap:"
   shared_hugetlb  | "Shared_Hugetlb:"
@@ -22,7 +27,12 @@ table Amount      | key: Str {
 }
 
 // A region whose lines are still being read.
-data Draft { line_number: Int, region: Region, amounts: [Kib?; 4] = [none; 4] }
+data Draft {
+  line_number: Int,
+  region: Region,
+  amounts: [Kib?; 5] = [none; 5],
+  has_flags: Bool = false,
+}
 
 // Returns the regions in order of address.
 pub fn parse(text: [u8]) -> List<Region> {
@@ -31,7 +41,7 @@ pub fn parse(text: [u8]) -> List<Region> {
     every i in 1..result.size { result[i - 1].end <= result[i].start }
   }
 
-  var regions = List<Region>(), draft: Draft? = none, line_number = 0
+  var regions = List<Region>(), draft: Draft? = none, first: Draft? = none, line_number = 0
   for raw_line in text.split('\n') {
     line_number += 1
     line = raw_line.trim()
@@ -44,13 +54,20 @@ pub fn parse(text: [u8]) -> List<Region> {
     } else {
       region = parse_heading(line) else fail Invalid { line_number, problem: :not_a_region }
       if region.label == "[rollup]" { fail Invalid { line_number, problem: :rollup } }
-      if draft.take() is some(previous) { append(edit regions, previous) }
+      if draft.take() is some(previous) { append(edit regions, edit first, previous) }
       draft = Draft { line_number, region }
     }
   }
 
-  if draft is some(last) { append(edit regions, last) }
+  if draft is some(last) { append(edit regions, edit first, last) }
+  if ends_mid_line(text) { fail Invalid { line_number, problem: :unfinished } }
   regions
+}
+
+// The kernel ends every line. Without that, only an amount's unit shows that a line is whole.
+fn ends_mid_line(text: [u8]) -> Bool {
+  tail = text[(text.find_last('\n') else -1) + 1..].trim()
+  not tail.is_empty() and not tail.ends_with(" kB")
 }
 
 fn cut_word(line: [u8]) -> ([u8], [u8]) {
@@ -93,6 +110,8 @@ fn parse_permissions(word: [u8]) -> Permissions? {
 // Kernels keep adding fields, so those that aren't needed are skipped.
 fn Draft.add_field(edit self, key: [u8], value: [u8]) {
   if key == "VmFlags:".bytes {
+    if @has_flags { fail Problem.repeated }
+    @has_flags = true
     @region.flags = value.words().map(flag => flag.utf8_lossy())
   } else if Amount.all.first_where(amount => amount.key.bytes == key) is some(amount) {
     if @amounts[Int(amount)] is not none { fail Problem.repeated }
@@ -111,6 +130,10 @@ fn Draft.finish(self) -> Region {
   swap = @amount(:swap) else fail Problem.not_detailed
   resident = rss + (@amount(:shared_hugetlb) else 0) + (@amount(:private_hugetlb) else 0)
   size = @region.size()
+  if @amount(:size) is some(stated) and stated != size and not @hides_guard_page(stated - size) {
+    fail Problem.wrong_size
+  }
+
   if resident > size or swap > size { fail Problem.overfull }
 
   // In a private mapping of shared memory, the kernel can count a page twice: the process's copy as
@@ -118,11 +141,28 @@ fn Draft.finish(self) -> Region {
   Region { ..@region, resident, swapped: min(swap, size - resident) }
 }
 
-fn append(edit regions: List<Region>, draft: Draft) {
+// Before 4.12, Linux counted a growing stack's guard page in its Size, but not in its addresses.
+fn Draft.hides_guard_page(self, excess: Int) -> Bool {
+  grows_down = if @has_flags { @region.flags.has("gd") } else { @region.label == "[stack]" }
+  grows_down and excess is 4 | 16 | 64
+}
+
+fn Draft.has_same_lines(self, other: Draft) -> Bool {
+  @has_flags == other.has_flags
+    and every i in 0..@amounts.size { (@amounts[i] is none) == (other.amounts[i] is none) }
+}
+
+// A kernel gives each region the same lines, so each is compared with the `first`.
+fn append(edit regions: List<Region>, edit first: Draft?, draft: Draft) {
   line_number = draft.line_number
   region = draft.finish() catch problem { fail Invalid { line_number, problem } }
   if regions.last() is some(previous) and region.start < previous.end {
     fail Invalid { line_number, problem: :out_of_order }
+  }
+
+  if first is none { first = draft }
+  if first is some(model) and not draft.has_same_lines(model) {
+    fail Invalid { line_number, problem: :uneven }
   }
 
   regions.push(region)

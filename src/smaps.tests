@@ -1,3 +1,5 @@
+import ./sketch { smaps_text }
+
 const sample = """
   00400000-00402000 r-xp 00000000 fe:00 247026        /opt/laser/my program (deleted)
   Size:                  8 kB
@@ -6,12 +8,17 @@ const sample = """
   THPeligible:           0
   VmFlags: rd ex mr
   7f0000000000-7f0000100000 rw-p 00000000 00:00 0
+  Size:               1024 kB
   Rss:                  12 kB
   Swap:                 40 kB
   SwapPss:              20 kB
+  VmFlags: rd wr
   ffffffffff600000-ffffffffff601000 --xp 00000000 00:00 0   [vsyscall]
+  Size:                  4 kB
   Rss:                   0 kB
   Swap:                  0 kB
+  VmFlags: ex
+
   """
 
 const heading = "00001000-00009000 rw-p 00000000 00:00 0\n"
@@ -68,4 +75,65 @@ test refusal {
   "{heading}Rss: 36 kB\nSwap: 0 kB"            => (1, :overfull)
   "{heading}Rss: 0 kB\nSwap: 36 kB"            => (1, :overfull)
   "{heading}Rss: 0 kB\nSwap: 0 kB\n".repeat(2) => (4, :out_of_order)
+}
+
+const amounts = "Rss: 0 kB\nSwap: 0 kB\n"
+const next_heading = "00009000-0000a000 rw-p 00000000 00:00 0\n"
+
+test "refuses lines that contradict each other" {
+  expect refusal("{heading}Size: {each(0, 28, 36)} kB\n{amounts}") == (1, :wrong_size)
+  expect refusal("{heading}Size: 32 kB\nSize: 32 kB\n{amounts}") == (3, :repeated)
+  expect refusal("{heading}{amounts}VmFlags:{each("", " rd")}\nVmFlags: rd\n") == (5, :repeated)
+}
+
+test "refuses a map in which only some regions have a line" {
+  line = each("VmFlags: rd\n", "Shared_Hugetlb: 0 kB\n", "Private_Hugetlb: 0 kB\n")
+  expect refusal("{heading}{amounts}{line}{next_heading}{amounts}") == (5, :uneven)
+  expect refusal("{heading}{amounts}{next_heading}{amounts}{line}") == (4, :uneven)
+  expect refusal("{heading}{amounts}{line}{next_heading}{amounts}{line}") is none
+}
+
+test "refuses a last line that may have lost its end" {
+  expect refusal("{heading}{amounts}{each("VmFlags: rd", "VmFlags: rd ", "SwapPss:  1")}")
+    == (4, :unfinished)
+}
+
+test "an old kernel's stack may have one more page in its Size" {
+  stack = "00001000-00022000 rw-p 00000000 00:00 0 [stack]\n{amounts}"
+  flags = each("", "VmFlags: rd wr gd\n")
+  expect parse("{stack}Size: {each(136, 148, 196)} kB\n{flags}")[0].size() == 132
+  expect refusal("{stack}Size: {each(128, 140)} kB\n{flags}") == (1, :wrong_size)
+  expect refusal("{stack}Size: 136 kB\nVmFlags: rd wr\n") == (1, :wrong_size)
+}
+
+fn three_regions() -> Text {
+  smaps_text("r--p 4 label=/bin/laser, rw-p 8 rss=4 flag=nh flag=nr, rw-p 12 swap=4 flag=gd")
+    .replace("VmFlags", "SwapPss: 0 kB\nLocked: 0 kB\nVmFlags")
+}
+
+// Until the first region is whole, there's nothing to show which lines the kernel writes.
+test "a map that's cut at any byte is refused, unless the cut is between regions" {
+  text = three_regions()
+  whole = parse(text)
+  first_size = text.lines()[..7].sum(line => line.size + 1)
+  var accepted = List<List<Region>>()
+  for size in first_size..=text.size {
+    if refusal(text[..size]) is none { accepted.push(parse(text[..size])) }
+  }
+
+  expect accepted == [copy whole[..1], copy whole[..2], whole]
+}
+
+test "a line that's lost or doubled is refused, unless it's one that isn't read" {
+  text = three_regions()
+  var lines = text.lines()
+  at = each(0..21)
+  line = lines[at]
+  if each(true, false) { lines.insert(at, line) } else { _ = lines.remove(at) }
+  damaged = "{lines.join("\n")}\n"
+  if line is "SwapPss: 0 kB" | "Locked: 0 kB" {
+    expect parse(damaged) == parse(text)
+  } else {
+    expect refusal(damaged) is not none
+  }
 }
