@@ -13,7 +13,8 @@
 3. Address space that's only reserved never counts as memory in use.
 4. The reading is consistent: no region is part of two matches, and no other reading fits the shapes
    better, unless the thread count tipped a close call.
-5. If the stacks don't agree with the thread count, I'm told.
+5. If the stacks don't agree with the thread count, I'm told. They do agree if close calls can make
+   them.
 6. If another reading is nearly as good, I'm shown it.
 7. A damaged map or pattern file is refused, and never half used.
 
@@ -26,6 +27,10 @@
   row. Known names of thread stacks share a row, and count as stacks.
 - A guard counts toward the purpose of what it guards. Unmapped gaps count toward nothing.
 - A match that scores 0 or less loses to "unknown", unless the thread count lifts it.
+- A close call is a stretch of the map that can be read another way for at most 10 points. Stacks that
+  only change together may cost up to 10 each. The calls that come nearest to the count are made.
+- The search for close calls keeps 250,000 partial readings, shared evenly among the regions, and at
+  least 8 for each. On a map with more than that, it keeps the most promising, and could miss the count.
 - Among equally doubtful stacks, the thread count changes those at the lowest addresses first.
 - `--patterns` replaces all of the built-in patterns.
 - A running process isn't paused. It's read up to 10 times, until its regions don't overlap, their

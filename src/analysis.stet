@@ -2,6 +2,7 @@
 import ./matching { Match }
 import ./memory { Region }
 import ./patterns { Pattern }
+import ./reading
 import ./rivals { Margin, Rival }
 import ./threads
 import ./totals { Entry }
@@ -26,21 +27,11 @@ pub fn analyze(
 
   options = matching.find_all(regions, all_patterns)
   (chosen, thread_check) = threads.choose(regions, options, thread_count)
-  picks = pick_for_each(regions.size, chosen)
+  picks = reading.pick_for_each(regions.size, chosen)
   purposes = all_patterns.map(pattern => pattern.purpose)
   entries = List.filled_by(regions.size, at => {
     Entry { region: regions[at], guess: picks[at].map(pick => purposes[pick.pattern]) }
   })
 
   Analysis { entries, picks, rivals: rivals.find(options, picks, purposes, margin), thread_check }
-}
-
-fn pick_for_each(region_count: Size, chosen: [Match]) -> List<Match?> {
-  var picks = List<Match?>()
-  picks.grow_to(region_count, none)
-  for pick in chosen {
-    for at in pick.first..pick.end { picks[at] = pick }
-  }
-
-  picks
 }

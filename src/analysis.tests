@@ -48,3 +48,29 @@ test "buffers, static data and what's left" {
 test "a buffer doesn't take the guard of the stack above it" {
   expect guesses("---p 4, rw-p 5000 rss=5000, ---p 4, rw-p 8192") == "- buffers stacks stacks"
 }
+
+const pair = "---p 4, rw-p 300 rss=8, "
+
+fn verdict(map: Str, thread_count: threads.Count) -> threads.Verdict {
+  regions = sketch("{map}gap 4, rw-p 132 label=[stack]")
+  analyze(regions, pattern_file.builtin(), thread_count, 10).thread_check.verdict()
+}
+
+// One stack in place of a fenced buffer costs 10 points, and so do two, so no tilt gives just one.
+test "any number of touching pairs can be stacks" {
+  pairs = each(2..=6)
+  for stacks in 0..=pairs { expect verdict(pair.repeat(pairs), 1 + stacks) == :agrees }
+  expect verdict(pair.repeat(pairs), pairs + 3) == :missing(2)
+}
+
+// With the second region full, one stack costs 10 points, and two cost 15.
+test "calls of two stacks and of one are combined" {
+  group = "{pair}---p 4, rw-p 300 rss={each(8, 300)}, gap 4, "
+  for stacks in 0..=8 { expect verdict(group.repeat(4), 1 + stacks) == :agrees }
+}
+
+test "a region may be one stack or several, as the count says" {
+  map = "---p 4, rw-p 24588 flag=nh, "
+  expect verdict(map, each(2, 4)) == :agrees
+  expect verdict(map, 3) == :extra(1)
+}

@@ -93,6 +93,15 @@ test "checks the stacks against the thread count" with scenarios {
   })
 }
 
+test "meets the count with one of two stacks that would fence a buffer" with scenarios {
+  input = smaps_text("---p 4, rw-p 300 rss=8, ".repeat(2) + "gap 4, rw-p 132 label=[stack]")
+  with_tool(() => {
+    output = run_command("--threads 2 --regions", input: input).stdout
+    expect output.contains("Threads: 2. Stacks: 2 (1 labeled, 1 guessed). They agree.\n")
+    expect output.lines()[2].contains("thread stacks  guarded stack (stack)")
+  })
+}
+
 test "shows close rivals, including one that the thread count outweighed" with scenarios {
   outweighed = """
     Close rivals, and how many points their shapes score behind:

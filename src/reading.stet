@@ -66,6 +66,17 @@ pub fn best(options: [List<Match>], tilt: Tilt = Tilt {}) -> List<Match> {
   chosen
 }
 
+// Gives each region the chosen match that it's part of.
+pub fn pick_for_each(region_count: Size, chosen: [Match]) -> List<Match?> {
+  var picks = List<Match?>()
+  picks.grow_to(region_count, none)
+  for pick in chosen {
+    for at in pick.first..pick.end { picks[at] = pick }
+  }
+
+  picks
+}
+
 // From `start` on, neither skipping a region nor taking a match can do better than `ahead` says.
 spec fn is_bound(ahead: [Int], options: [List<Match>], tilt: Tilt, start: Int) -> Bool {
   ahead.size == options.size + 1
@@ -154,4 +165,19 @@ pub fn Scores.new(options: [List<Match>]) -> Scores {
 pub fn Scores.best_with(self, option: Match?, at: Size) -> Int {
   fixed = option else return @before[at] + @ahead[at + 1]
   @before[fixed.first] + fixed.points + @ahead[fixed.end]
+}
+
+// Answers what each step of a reading gives up. A reading's steps add up to how far it's behind.
+pub type Losses { tilt: Tilt, ahead: List<Int> }
+
+pub fn Losses.new(options: [List<Match>], tilt: Tilt) -> Losses {
+  proved require matching.is_indexed(options)
+
+  Losses { tilt, ahead: best_scores_from(options, tilt) }
+}
+
+// What's lost by taking this match at the region `at`, or for none, by leaving that one unknown.
+pub fn Losses.of(self, option: Match?, at: Size) -> Int {
+  taken = option else return @ahead[at] - @ahead[at + 1]
+  @ahead[at] - @tilt.worth(taken) - @ahead[taken.end]
 }

@@ -1,11 +1,9 @@
 // Checks a reading against the number of threads, each of which should have one stack.
+import ./close_calls { Goal }
 import ./labels
 import ./matching { Match }
 import ./memory { Region }
 import ./reading { Tilt }
-
-// The most that the thread count can add to a stack's score, or take from it.
-const max_tilt = 10
 
 pub type Count = Int where 1 <= it <= 1 << 22  // Linux has no more ids than this.
 
@@ -67,7 +65,8 @@ fn labeled_stacks(regions: [Region]) -> Int {
 fn stacks_in(chosen: [Match]) -> Int { chosen.sum(each => each.stacks) }
 
 // Searches for the gentlest tilt that gives the wanted number of stacks, so that the most doubtful
-// matches change first. If none does, it takes the reading that comes nearest.
+// matches change first. If none does, it tries the close calls one by one, and takes the nearest
+// reading.
 fn settle(options: [List<Match>], by_shape: [Match], wanted: Int) -> List<Match> {
   proved require matching.is_indexed(options), reading.is_reading(by_shape, options)
   claim reading.is_reading(result, options)
@@ -79,33 +78,32 @@ fn settle(options: [List<Match>], by_shape: [Match], wanted: Int) -> List<Match>
   direction = (wanted - stacks_in(by_shape)).sign()
   if direction == 0 or options.is_empty() { return copy by_shape }
 
-  var too_gentle = 0, enough = max_tilt * options.size
+  var too_gentle = 0, enough = close_calls.max_loss * options.size
   while enough - too_gentle > 1 {
     middle = too_gentle + (enough - too_gentle) / 2
-    shortfall = (wanted - stacks_in(tilted(options, direction, middle))) * direction
+    tilted = reading.best(options, tilt_after(middle, direction, options.size))
+    shortfall = (wanted - stacks_in(tilted)) * direction
     if shortfall > 0 { too_gentle = middle } else { enough = middle }
   }
 
-  // One step can overshoot, as a match may hold many stacks.
+  // One step can overshoot, as a match may hold many stacks, or several may only change together.
   var nearest = copy by_shape
   for steps in [too_gentle, enough] {
-    other = tilted(options, direction, steps)
-    if (stacks_in(other) - wanted).abs() < (stacks_in(nearest) - wanted).abs() { nearest = other }
+    other = reading.best(options, tilt_after(steps, direction, options.size))
+    if miss(other, wanted) < miss(nearest, wanted) { nearest = other }
   }
 
-  nearest
+  if miss(nearest, wanted) == 0 { return nearest }
+
+  goal = Goal { stacks: wanted, tilt: tilt_after(enough, direction, options.size) }
+  other = close_calls.nearest(options, by_shape, goal, close_calls.route_limit(options.size))
+  if miss(other, wanted) < miss(nearest, wanted) { other } else { nearest }
 }
 
+fn miss(chosen: [Match], wanted: Int) -> Int { (stacks_in(chosen) - wanted).abs() }
+
 // Each step adds a point at one more region, so that equally doubtful stacks change one at a time.
-fn tilted(options: [List<Match>], direction: Int, steps: Int) -> List<Match> {
-  proved require matching.is_indexed(options)
-
-  rounds = steps / options.size
-  tilt = Tilt {
-    cut: steps % options.size,
-    below: direction * (rounds + 1),
-    rest: direction * rounds,
-  }
-
-  reading.best(options, tilt)
+fn tilt_after(steps: Int, direction: Int, region_count: Size) -> Tilt {
+  rounds = steps / region_count
+  Tilt { cut: steps % region_count, below: direction * (rounds + 1), rest: direction * rounds }
 }

@@ -61,3 +61,59 @@ test "the count never makes the agreement worse, and costs at most 10 points a s
     + by_shape.count(each => each.stacks > 0 and not chosen.has(each))
   expect model.points_of(chosen) >= model.top_score(options) - 10 * changed
 }
+
+test "a call that's exactly 10 points behind is made, whichever pattern is first" {
+  expect stacks_picked([20; 3], 2) == [0, 1]
+  expect stacks_picked([40; 3], 1) == [2]
+}
+
+// Lists the stack matches that only one of the readings has.
+fn changed_stacks(one: [Match], other: [Match]) -> Int {
+  one.count(each => each.stacks > 0 and not other.has(each))
+    + other.count(each => each.stacks > 0 and not one.has(each))
+}
+
+fn check_against_every_reading(options: [List<Match>], count: Count) {
+  readings = model.all_readings(options)
+  (by_shape, _) = choose([], options, none)
+  (chosen, check) = choose([], options, count)
+  expect readings.has(chosen)
+
+  // No close calls would come nearer to the count.
+  for other in readings.filter(other => model.is_close(other, by_shape)) {
+    expect (check.guessed - count).abs() <= (model.stacks_of(other) - count).abs()
+  }
+
+  // Each call changes a stack. One that's over 10 points behind gives up at most 10 a stack,
+  // however else its regions could be read, so a clear stack can't be paid for by a doubtful one.
+  for (was, now) in model.calls(by_shape, chosen) {
+    expect changed_stacks(was, now) > 0
+    if model.points_of(was) - model.points_of(now) <= 10 { continue }
+    outside = chosen.filter(each => not now.has(each))
+    for other in readings.filter(other => outside.all(each => other.has(each))) {
+      inside = other.filter(each => not outside.has(each))
+      if inside.all(each => spans(was + now, each)) {
+        expect model.points_of(inside) - model.points_of(now) <= 10 * changed_stacks(inside, now)
+      }
+    }
+  }
+}
+
+fn spans(matches: [Match], inner: Match) -> Bool {
+  matches.any(each => each.first <= inner.first) and matches.any(each => inner.end <= each.end)
+}
+
+test "the count is met if close calls can meet it, and only close calls are made" (
+  draws: Draws,
+  count: FewThreads,
+) {
+  check_against_every_reading(model.options_from(draws), count)
+}
+
+test "the same holds where close calls are many" {
+  for seed in 0..300 {
+    for count in 1..=5 {
+      check_against_every_reading(model.crowded_options(u64(seed)), count)
+    }
+  }
+}

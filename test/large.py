@@ -8,7 +8,6 @@ import subprocess
 import sys
 
 pairs = int(sys.argv[1]) if len(sys.argv) > 1 else 65_530 // 2
-threads = pairs // 3
 
 with open("large.smaps", "w") as smaps:
     address = 0x1000_0000_1000
@@ -19,10 +18,13 @@ with open("large.smaps", "w") as smaps:
         smaps.write("Swap: 0 kB\nVmFlags: mr mw me\n")
         address = end
 
-command = [os.environ["PROGRAM"], "large.smaps", "--threads", str(threads), "--regions"]
-report = subprocess.check_output(command, text=True, timeout=60).splitlines()
-summary = report[2 * pairs + 2 :]
-[total] = [line for line in summary if line.startswith("total")]
-assert total.split()[2:] == [f"{n * pairs:,}" for n in (2, 304, 296, 8, 0)], total
-assert f"Threads: {threads}. Stacks: {threads} (0 labeled, {threads} guessed). They agree." in summary
-assert any(line.startswith("Close rivals") for line in summary)
+# Stacks come cheapest in twos here, so one of these counts needs the search for single close calls.
+for threads in [pairs // 3, pairs // 3 + 1]:
+    command = [os.environ["PROGRAM"], "large.smaps", "--threads", str(threads), "--regions"]
+    report = subprocess.check_output(command, text=True, timeout=60).splitlines()
+    summary = report[2 * pairs + 2 :]
+    [total] = [line for line in summary if line.startswith("total")]
+    assert total.split()[2:] == [f"{n * pairs:,}" for n in (2, 304, 296, 8, 0)], total
+    stacks = f"{threads} (0 labeled, {threads} guessed)"
+    assert f"Threads: {threads}. Stacks: {stacks}. They agree." in summary
+    assert any(line.startswith("Close rivals") for line in summary)
