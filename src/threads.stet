@@ -20,6 +20,15 @@ pub fn Check.verdict(self) -> Verdict {
   claim (result is :agrees) == (@threads is some(count) and count == @labeled + @guessed)
   claim (result is :unchecked) == (@threads is none)
 
+  // A mismatch is told the right way round, and by the right number.
+  claim if result is :missing(count) {
+    count > 0 and @threads is some(known) and @labeled + @guessed + count == known
+  }
+
+  claim if result is :extra(count) {
+    count > 0 and @threads is some(known) and @labeled + @guessed - count == known
+  }
+
   threads = @threads else return :unchecked
   stacks = @labeled + @guessed
   if stacks < threads { return :missing(threads - stacks) }
@@ -31,7 +40,8 @@ pub fn choose(regions: [Region], options: [List<Match>], threads: Count?) -> (Li
   proved require matching.is_indexed(options)
   claim reading.is_reading(result.0, options)
 
-  // What's checked is the reading that was chosen.
+  // What's checked is the reading that was chosen, and the stacks that the kernel labels.
+  claim result.1.labeled == labeled_stack_count(regions)
   claim result.1.threads == threads and result.1.guessed == result.0.sum(each => each.stacks)
 
   // The best reading by shape stands, unless the chosen one is nearer to the thread count.
@@ -52,10 +62,29 @@ pub fn choose(regions: [Region], options: [List<Match>], threads: Count?) -> (Li
   (chosen, Check { threads, labeled, guessed: stacks_in(chosen), by_shape: stacks_in(by_shape) })
 }
 
-// A stack can be split into several regions, which then share its label.
+// A stack can be split into several regions, which then share its label, so only the first counts.
+pub spec fn labeled_stack_count(regions: [Region]) -> Int {
+  last = regions.last() else return 0
+  earlier = regions[..regions.size - 1]
+  is_new = is_stack_label(last.label) and every region in earlier { region.label != last.label }
+  labeled_stack_count(earlier) + if is_new { 1 } else { 0 }
+}
+
+spec fn is_stack_label(label: Str) -> Bool {
+  labels.kind_of(label) == :main_stack or labels.kind_of(label) == :thread_stack
+}
+
 fn labeled_stacks(regions: [Region]) -> Int {
+  claim result == labeled_stack_count(regions)
+
   var seen = Set<Text>()
-  for region in regions {
+  for at, region in regions {
+    invariant seen.size == labeled_stack_count(regions[..at])
+    invariant every label: Text {
+      seen.has(label)
+        == (is_stack_label(label) and any each in regions[..at] { each.label == label })
+    }
+
     if labels.kind_of(region.label) is some(:main_stack | :thread_stack) { seen.add(region.label) }
   }
 

@@ -117,3 +117,14 @@ test "the same holds where close calls are many" {
     }
   }
 }
+
+fn verdict_of(threads: Count?, labeled: Int, guessed: Int) -> Verdict {
+  Check { threads, labeled, guessed, by_shape: 99 }.verdict()
+}
+
+test verdict_of {
+  none, 1, 2 => :unchecked
+  3, 1, 2    => :agrees
+  7, 1, 2    => :missing(4)
+  1, 1, 2    => :extra(2)
+}
