@@ -1,6 +1,7 @@
 // Finds every run of regions that a pattern fits, and scores it. The matches may overlap.
 import ./labels
 import ./memory { Permissions, Region }
+import ./pattern_rules as rules
 import ./patterns { Clue, Mask, Pattern, Range, Stacks, Test }
 
 // A pattern that fits the regions `first..end`. The numbers are positions in their lists.
@@ -22,6 +23,15 @@ spec fn has_no_label(regions: [Region], found: Match) -> Bool {
 pub fn find_all(regions: [Region], all_patterns: [Pattern]) -> List<List<Match>> {
   claim result.size == regions.size and is_indexed(result)
 
+  // It finds every match that the patterns call for, and no other.
+  claim every starting_here in result {
+    every found in starting_here { rules.is_match(found, regions, all_patterns) }
+  }
+
+  claim every found: Match {
+    if rules.is_match(found, regions, all_patterns) { result[found.first].has(found) }
+  }
+
   // No pattern ever takes in a region that the kernel labels.
   claim every starting_here in result {
     every found in starting_here { has_no_label(regions, found) }
@@ -33,9 +43,21 @@ pub fn find_all(regions: [Region], all_patterns: [Pattern]) -> List<List<Match>>
 fn matches_at(regions: [Region], first: Size, all_patterns: [Pattern]) -> List<Match> {
   claim every found in result { found.first == first and found.end <= regions.size }
   claim every found in result { has_no_label(regions, found) }
+  claim every found in result { rules.is_match(found, regions, all_patterns) }
+  claim every each: Match {
+    if each.first == first and rules.is_match(each, regions, all_patterns) { result.has(each) }
+  }
 
   var found = List<Match>()
   for index, pattern in all_patterns {
+    invariant every each: Match {
+      if each.first == first
+          and each.pattern < index
+          and rules.is_match(each, regions, all_patterns) {
+        found.has(each)
+      }
+    }
+
     end = first + pattern.parts.size
     if end > regions.size or not is_unlabeled(regions, first, end) { continue }
 
@@ -59,6 +81,8 @@ fn is_unlabeled(regions: [Region], first: Size, end: Size) -> Bool {
 }
 
 fn has_shape(run: Span, pattern: Pattern) -> Bool {
+  claim result == rules.has_shape(pattern, run.regions, run.first)
+
   for offset, part in pattern.parts {
     member = run.only(run.first + offset)
     gap = member.gap_below()
@@ -76,9 +100,15 @@ fn has_shape(run: Span, pattern: Pattern) -> Bool {
 
 // Returns none if a clue rules the match out.
 fn score(run: Span, pattern: Pattern) -> Int? {
+  proved require run.end == run.first + pattern.parts.size
+  claim (result is not none)
+    == every clue in pattern.clues { rules.allows(clue, run.regions, run.first, run.end) }
+  claim if result is some(points) { points == rules.points(pattern, run.regions, run.first) }
+
   var total: Int = pattern.points
   for clue in pattern.clues {
     applies = subject_of(clue, run) is some(subject) and subject.passes_all(clue.tests)
+    prove applies == rules.applies(clue, run.regions, run.first, run.end)
     match clue.effect {
       :required => if not applies { return none }
       :forbidden => if applies { return none }
@@ -129,9 +159,15 @@ fn Span.gap_above(self) -> Int {
   (@regions.get(@end)?.start else memory.address_space) - @regions[@end - 1].end
 }
 
-fn Span.passes_all(self, tests: [Test]) -> Bool { tests.all(each => @passes(each)) }
+fn Span.passes_all(self, tests: [Test]) -> Bool {
+  claim result == rules.passes_all(tests, @regions, @first, @end)
+
+  tests.all(each => @passes(each))
+}
 
 fn Span.passes(self, condition: Test) -> Bool {
+  claim result == rules.passes(condition, @regions, @first, @end)
+
   members = @members()
   match condition {
     :permissions(masks) => members.all(region => masks.any(mask => fits(region.permissions, mask)))
