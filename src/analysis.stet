@@ -1,6 +1,7 @@
 // Works out all that the report says about one map.
 import ./matching { Match }
 import ./memory { Region }
+import ./pattern_rules
 import ./patterns { Pattern }
 import ./reading
 import ./rivals { Margin, Rival }
@@ -13,6 +14,23 @@ pub data Analysis {
   picks: List<Match?>,
   rivals: List<List<Rival>>,
   thread_check: threads.Check,
+  chosen: ProofOnly<List<Match>>,    // The reading that all of those come from.
+  by_shape: ProofOnly<List<Match>>,  // What it would be if the thread count had no say.
+}
+
+// The patterns call for each of these matches, and no two of them share a region.
+pub spec fn is_consistent(matches: [Match], regions: [Region], all_patterns: [Pattern]) -> Bool {
+  (every each in matches { pattern_rules.is_match(each, regions, all_patterns) })
+    and every i in 1..matches.size { matches[i - 1].end <= matches[i].first }
+}
+
+pub spec fn points(matches: [Match]) -> Int { matches.sum(each => each.points) }
+
+pub spec fn stacks(matches: [Match]) -> Int { matches.sum(each => each.stacks) }
+
+// What a reading says that the region `at` is for.
+pub spec fn purpose_at(matches: [Match], at: Int, all_patterns: [Pattern]) -> Text? {
+  (try all_patterns.get((try reading.match_at(matches, at)).pattern)).purpose
 }
 
 pub fn analyze(
@@ -25,13 +43,50 @@ pub fn analyze(
   claim result.entries.size == regions.size
   claim every at in 0..regions.size { result.entries[at].region == regions[at] }
 
+  // Each region's guess and evidence come from one consistent reading.
+  claim is_consistent(result.chosen, regions, all_patterns)
+  claim result.picks.size == regions.size and every at in 0..regions.size {
+    result.picks[at] == reading.match_at(result.chosen, at)
+      and result.entries[at].guess == purpose_at(result.chosen, at, all_patterns)
+  }
+
+  // No reading scores more than the one by shape.
+  claim is_consistent(result.by_shape, regions, all_patterns)
+  claim every other: [Match] {
+    if is_consistent(other, regions, all_patterns) { points(other) <= points(result.by_shape) }
+  }
+
+  // That one is chosen, unless the chosen one is nearer to the thread count.
+  claim result.chosen == result.by_shape
+    or (thread_count is some(count)
+      and (threads.labeled_stack_count(regions) + stacks(result.chosen) - count).abs()
+        < (threads.labeled_stack_count(regions) + stacks(result.by_shape) - count).abs())
+
+  // The thread count is checked against the labeled stacks and those of the chosen reading.
+  claim result.thread_check.threads == thread_count
+  claim result.thread_check.labeled == threads.labeled_stack_count(regions)
+  claim result.thread_check.guessed == stacks(result.chosen)
+  claim result.thread_check.by_shape == stacks(result.by_shape)
+
   options = matching.find_all(regions, all_patterns)
-  (chosen, thread_check) = threads.choose(regions, options, thread_count)
+  prove every other: [Match] {
+    is_consistent(other, regions, all_patterns) == reading.is_reading(other, options)
+  }
+
+  by_shape = reading.best(options)
+  (chosen, thread_check) = threads.choose(regions, options, by_shape, thread_count)
   picks = reading.pick_for_each(regions.size, chosen)
   purposes = all_patterns.map(pattern => pattern.purpose)
   entries = List.filled_by(regions.size, at => {
     Entry { region: regions[at], guess: picks[at].map(pick => purposes[pick.pattern]) }
   })
 
-  Analysis { entries, picks, rivals: rivals.find(options, picks, purposes, margin), thread_check }
+  Analysis {
+    entries,
+    picks,
+    rivals: rivals.find(options, picks, purposes, margin),
+    thread_check,
+    chosen: proof_only(chosen),
+    by_shape: proof_only(by_shape),
+  }
 }

@@ -66,12 +66,36 @@ pub fn best(options: [List<Match>], tilt: Tilt = Tilt {}) -> List<Match> {
   chosen
 }
 
+// The match that the region `at` is part of.
+pub spec fn match_at(chosen: [Match], at: Int) -> Match? {
+  claim if result is some(found) { chosen.has(found) and found.first <= at < found.end }
+  claim if result is none {
+    every each in chosen { not (each.first <= at < each.end) }
+  }
+
+  last = chosen.last() else return none
+  if last.first <= at < last.end { last } else { match_at(chosen[..chosen.size - 1], at) }
+}
+
 // Gives each region the chosen match that it's part of.
 pub fn pick_for_each(region_count: Size, chosen: [Match]) -> List<Match?> {
+  claim result.size == region_count
+  claim every at in 0..region_count { result[at] == match_at(chosen, at) }
+
   var picks = List<Match?>()
   picks.grow_to(region_count, none)
-  for pick in chosen {
-    for at in pick.first..pick.end { picks[at] = pick }
+  for index, pick in chosen {
+    invariant picks.size == region_count
+    invariant every i in 0..region_count { picks[i] == match_at(chosen[..index], i) }
+
+    for at in pick.first..pick.end {
+      invariant picks.size == region_count
+      invariant every i in 0..region_count {
+        picks[i] == if pick.first <= i < at { some(pick) } else { match_at(chosen[..index], i) }
+      }
+
+      picks[at] = pick
+    }
   }
 
   picks

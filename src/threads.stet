@@ -35,9 +35,14 @@ pub fn Check.verdict(self) -> Verdict {
   if stacks > threads { :extra(stacks - threads) } else { :agrees }
 }
 
-// Picks the reading, letting the thread count settle close calls.
-pub fn choose(regions: [Region], options: [List<Match>], threads: Count?) -> (List<Match>, Check) {
-  proved require matching.is_indexed(options)
+// Picks the reading, letting the thread count settle close calls in `by_shape`, the best one.
+pub fn choose(
+  regions: [Region],
+  options: [List<Match>],
+  by_shape: [Match],
+  threads: Count?,
+) -> (List<Match>, Check) {
+  proved require matching.is_indexed(options), reading.is_reading(by_shape, options)
   claim reading.is_reading(result.0, options)
 
   // What's checked is the reading that was chosen, and the stacks that the kernel labels.
@@ -45,18 +50,17 @@ pub fn choose(regions: [Region], options: [List<Match>], threads: Count?) -> (Li
   claim result.1.threads == threads and result.1.guessed == result.0.sum(each => each.stacks)
 
   // The best reading by shape stands, unless the chosen one is nearer to the thread count.
-  claim result.1.by_shape == reading.best(options).sum(each => each.stacks)
-  claim result.0 == reading.best(options)
+  claim result.1.by_shape == by_shape.sum(each => each.stacks)
+  claim result.0 == by_shape
     or (threads is some(count)
       and (result.1.labeled + result.1.guessed - count).abs()
         < (result.1.labeled + result.1.by_shape - count).abs())
 
   labeled = labeled_stacks(regions)
-  by_shape = reading.best(options)
   chosen = if threads is some(count) {
     settle(options, by_shape, count - labeled)
   } else {
-    by_shape
+    copy by_shape
   }
 
   (chosen, Check { threads, labeled, guessed: stacks_in(chosen), by_shape: stacks_in(by_shape) })

@@ -1,6 +1,10 @@
 import ./model { Draws }
 import ./sketch { sketch }
 
+fn choose_from(options: [List<Match>], thread_count: Count?) -> (List<Match>, Check) {
+  choose([], options, reading.best(options), thread_count)
+}
+
 // Each region could be a stack that's worth these points, or a buffer that's worth 30. Returns the
 // regions that are read as stacks.
 fn stacks_picked(points: [Int], thread_count: Count?) -> List<Int> {
@@ -9,7 +13,7 @@ fn stacks_picked(points: [Int], thread_count: Count?) -> List<Int> {
     copy [buffer, Match { ..buffer, pattern: 1, points: points[first], stacks: 1 }][..]
   })
 
-  (chosen, _) = choose([], options, thread_count)
+  (chosen, _) = choose_from(options, thread_count)
   chosen.filter(each => each.stacks > 0).map(each => Int(each.first))
 }
 
@@ -31,15 +35,15 @@ test "among equal doubts, only as many change as are needed" {
 test "a region of many stacks isn't taken if that would miss by more" {
   buffer = Match { pattern: 0, first: 0, end: 1, points: 30 }
   merged = Match { ..buffer, pattern: 1, points: 28, stacks: 10 }
-  expect choose([], [[buffer, merged]], 2).0 == [buffer]
-  expect choose([], [[buffer, merged]], 9).0 == [merged]
+  expect choose_from([[buffer, merged]], 2).0 == [buffer]
+  expect choose_from([[buffer, merged]], 9).0 == [merged]
 }
 
 test "each labeled stack counts once" {
   regions = sketch(
     "rw-p 4 label=[stack], ---p 4 label=[stack:7], rw-p 4 label=[stack:7], rw-p 4 label=[heap]"
   )
-  expect choose(regions, [], 2).1 == Check { threads: 2, labeled: 2, guessed: 0, by_shape: 0 }
+  expect choose(regions, [], [], 2).1 == Check { threads: 2, labeled: 2, guessed: 0, by_shape: 0 }
 }
 
 type FewThreads = Int where 1 <= it <= 6
@@ -49,12 +53,12 @@ test "the count never makes the agreement worse, and costs at most 10 points a s
   count: FewThreads,
 ) {
   options = model.options_from(draws)
-  (chosen, check) = choose([], options, count)
+  (chosen, check) = choose_from(options, count)
   expect model.all_readings(options).has(chosen)
   expect check.guessed == chosen.sum(each => each.stacks)
   expect (check.verdict() is :agrees) == (check.guessed == count)
 
-  (by_shape, _) = choose([], options, none)
+  (by_shape, _) = choose_from(options, none)
   expect check.by_shape == by_shape.sum(each => each.stacks)
   expect chosen == by_shape or (check.guessed - count).abs() < (check.by_shape - count).abs()
   changed = chosen.count(each => each.stacks > 0 and not by_shape.has(each))
@@ -75,8 +79,8 @@ fn changed_stacks(one: [Match], other: [Match]) -> Int {
 
 fn check_against_every_reading(options: [List<Match>], count: Count) {
   readings = model.all_readings(options)
-  (by_shape, _) = choose([], options, none)
-  (chosen, check) = choose([], options, count)
+  (by_shape, _) = choose_from(options, none)
+  (chosen, check) = choose_from(options, count)
   expect readings.has(chosen)
 
   // No close calls would come nearer to the count.
