@@ -3,7 +3,7 @@ import ./matching { Match }
 import ./memory { Region }
 import ./pattern_rules
 import ./patterns { Pattern }
-import ./reading
+import ./reading { points }
 import ./rivals { Margin, Rival }
 import ./threads
 import ./totals { Entry }
@@ -23,8 +23,6 @@ pub spec fn is_consistent(matches: [Match], regions: [Region], all_patterns: [Pa
   (every each in matches { pattern_rules.is_match(each, regions, all_patterns) })
     and every i in 1..matches.size { matches[i - 1].end <= matches[i].first }
 }
-
-pub spec fn points(matches: [Match]) -> Int { matches.sum(each => each.points) }
 
 pub spec fn stacks(matches: [Match]) -> Int { matches.sum(each => each.stacks) }
 

@@ -1,5 +1,7 @@
 // Picks a reading of the map: the matches that don't overlap and score the most points together.
 // A region that's in none of them stays unknown, and scores nothing.
+part proofs/reading
+
 import ./matching { Match }
 
 // Extra points for each match that holds a stack: `below` if it begins before the region `cut`, and
@@ -29,6 +31,9 @@ pub spec fn Tilt.exact_worth(self, option: Match) -> Int {
 
 // What a reading scores. `exact_worth` is kept apart from `worth` so that each checks the other.
 pub spec fn score(chosen: [Match], tilt: Tilt) -> Int { chosen.sum(each => tilt.exact_worth(each)) }
+
+// What a reading scores by its shapes alone.
+pub spec fn points(chosen: [Match]) -> Int { chosen.sum(each => each.points) }
 
 // `options` has the matches that begin at each region. Where readings tie, this goes up from the
 // lowest address, and prefers to leave a region unknown, and then the pattern that's listed first.
@@ -113,26 +118,11 @@ spec fn is_bound(ahead: [Int], options: [List<Match>], tilt: Tilt, start: Int) -
     }
 }
 
-// Follows a reading up the map, a region or a match at a time.
-proof fn bounds_every_reading(
-  chosen: [Match],
-  options: [List<Match>],
-  tilt: Tilt,
-  ahead: [Int],
-  at: Int,
-) {
-  require matching.is_indexed(options), is_bound(ahead, options, tilt, 0), 0 <= at <= options.size
-  claim if is_reading(chosen, options) and (chosen.size == 0 or at <= chosen[0].first) {
-    score(chosen, tilt) <= ahead[at]
-  }
-
-  decreases options.size - at
-
-  if at < options.size and is_reading(chosen, options) {
-    if chosen.size > 0 and chosen[0].first == at {
-      bounds_every_reading(chosen[1..], options, tilt, ahead, chosen[0].end)
-    } else {
-      bounds_every_reading(chosen, options, tilt, ahead, at + 1)
+// From `start` on, skipping a region or taking a match does as well as `ahead` says.
+spec fn is_tight(ahead: [Int], options: [List<Match>], tilt: Tilt, start: Int) -> Bool {
+  ahead.size == options.size + 1 and 0 <= start and every at in start..options.size {
+    ahead[at] == ahead[at + 1] or any option in options[at] {
+      option.end <= options.size and tilt.exact_worth(option) + ahead[option.end] == ahead[at]
     }
   }
 }
@@ -140,16 +130,19 @@ proof fn bounds_every_reading(
 // Item `at` of the result is the most that the regions from `at` on can score.
 fn best_scores_from(options: [List<Match>], tilt: Tilt) -> List<Int> {
   proved require matching.is_indexed(options)
-  claim is_bound(result, options, tilt, 0)
+  claim is_bound(result, options, tilt, 0) and is_tight(result, options, tilt, 0)
 
   var ahead = List.filled(options.size + 1, 0)
   for at in reverse 0..options.size {
     // The scores from here on are final.
-    invariant is_bound(ahead, options, tilt, at)
+    invariant is_bound(ahead, options, tilt, at) and is_tight(ahead, options, tilt, at)
 
     var most = ahead[at + 1]
     for index, option in options[at] {
       invariant ahead[at + 1] <= most
+      invariant most == ahead[at + 1]
+        or any seen in options[at] { tilt.exact_worth(seen) + ahead[seen.end] == most }
+
       invariant every seen in options[at][..index] {
         tilt.exact_worth(seen) + ahead[seen.end] <= most
       }
@@ -163,12 +156,51 @@ fn best_scores_from(options: [List<Match>], tilt: Tilt) -> List<Int> {
   ahead
 }
 
+// Below `stop`, neither skipping a region nor taking a match can do better than `before` says.
+spec fn is_bound_before(before: [Int], options: [List<Match>], stop: Int) -> Bool {
+  before.size == options.size + 1
+    and stop <= options.size
+    and before[0] == 0
+    and every at in 0..stop {
+      before[at] <= before[at + 1] and every option in options[at] {
+        option.end <= options.size and before[at] + option.points <= before[option.end]
+      }
+    }
+}
+
+// Each score in `before` comes from skipping a region below `stop`, or from a match that begins
+// there, unless it's still 0.
+spec fn is_tight_before(before: [Int], options: [List<Match>], stop: Int) -> Bool {
+  before.size == options.size + 1 and stop <= options.size and every end in 1..=options.size {
+    before[end] == (if end <= stop { before[end - 1] } else { 0 }) or any first in 0..stop {
+      any option in options[first] { completes(option, before, end) }
+    }
+  }
+}
+
+spec fn completes(option: Match, before: [Int], end: Int) -> Bool {
+  option.end == end and end < before.size and before[option.first] + option.points == before[end]
+}
+
 // Item `at` of the result is the most that the regions before `at` can score.
 fn best_scores_before(options: [List<Match>]) -> List<Int> {
+  proved require matching.is_indexed(options)
+  claim is_bound_before(result, options, options.size)
+  claim is_tight_before(result, options, options.size)
+
   var before = List.filled(options.size + 1, 0)
   for at, starting_here in options {
+    invariant is_bound_before(before, options, at) and is_tight_before(before, options, at)
+    invariant every each in before { each >= 0 }
+
     before[at + 1] = max(before[at + 1], before[at])
-    for option in starting_here {
+    for index, option in starting_here {
+      invariant is_bound_before(before, options, at) and is_tight_before(before, options, at + 1)
+      invariant before[at] <= before[at + 1] and every each in before { each >= 0 }
+      invariant every seen in starting_here[..index] {
+        before[at] + seen.points <= before[seen.end]
+      }
+
       before[option.end] = max(before[option.end], before[at] + option.points)
     }
   }
@@ -181,12 +213,34 @@ pub type Scores { before: List<Int>, ahead: List<Int> }
 
 pub fn Scores.new(options: [List<Match>]) -> Scores {
   proved require matching.is_indexed(options)
+  claim result.are_for(options)
 
   Scores { before: best_scores_before(options), ahead: best_scores_from(options, Tilt {}) }
 }
 
+pub spec fn Scores.are_for(self, options: [List<Match>]) -> Bool {
+  is_bound_before(@before, options, options.size)
+    and is_tight_before(@before, options, options.size)
+    and is_bound(@ahead, options, Tilt {}, 0)
+    and is_tight(@ahead, options, Tilt {}, 0)
+}
+
+// The region `at` can be given this match, or for none, be left unknown.
+pub spec fn is_choice(option: Match?, at: Int, options: [List<Match>]) -> Bool {
+  fixed = option else return 0 <= at < options.size
+  fixed.first <= at < fixed.end and fixed.first < options.size and options[fixed.first].has(fixed)
+}
+
+pub spec fn Scores.top_with(self, option: Match?, at: Int) -> Int {
+  (@before.get(option?.first else at) else 0)
+    + (option?.points else 0)
+    + (@ahead.get(option?.end else at + 1) else 0)
+}
+
 // The top score among the readings that give the region `at` this match, or for none, no match.
 pub fn Scores.best_with(self, option: Match?, at: Size) -> Int {
+  claim result == @top_with(option, at)
+
   fixed = option else return @before[at] + @ahead[at + 1]
   @before[fixed.first] + fixed.points + @ahead[fixed.end]
 }
