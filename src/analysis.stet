@@ -4,7 +4,7 @@ import ./memory { Region }
 import ./pattern_rules
 import ./patterns { Pattern }
 import ./reading { points }
-import ./rivals { Margin, Rival }
+import ./rivals { Contest, Margin, Rival }
 import ./threads
 import ./totals { Entry }
 
@@ -66,6 +66,31 @@ pub fn analyze(
   claim result.thread_check.guessed == stacks(result.chosen)
   claim result.thread_check.by_shape == stacks(result.by_shape)
 
+  // If a reading within the margin of the best gives a region another purpose, that's a rival.
+  claim result.rivals.size == regions.size and every at in 0..regions.size {
+    every other: [Match] {
+      purpose = purpose_at(other, at, all_patterns)
+      behind = points(result.by_shape) - points(other)
+      if is_consistent(other, regions, all_patterns)
+          and purpose != result.entries[at].guess
+          and behind <= margin {
+        rivals.is_listed(result.rivals[at], purpose, behind)
+      }
+    }
+  }
+
+  // Each rival is another purpose, in a reading that's no farther behind the chosen one than it
+  // says.
+  claim every at in 0..regions.size {
+    every rival in result.rivals[at] {
+      rival.purpose != result.entries[at].guess and rival.behind <= margin and any other: [Match] {
+        is_consistent(other, regions, all_patterns)
+          and purpose_at(other, at, all_patterns) == rival.purpose
+          and points(result.chosen) - points(other) <= rival.behind
+      }
+    }
+  }
+
   options = matching.find_all(regions, all_patterns)
   prove every other: [Match] {
     is_consistent(other, regions, all_patterns) == reading.is_reading(other, options)
@@ -79,10 +104,37 @@ pub fn analyze(
     Entry { region: regions[at], guess: picks[at].map(pick => purposes[pick.pattern]) }
   })
 
+  contest = Contest { scores: reading.Scores(options), picks, purposes, margin }
+  found_rivals = rivals.find(options, contest)
+  prove contest.is_about(chosen, options)
+  prove every at in 0..regions.size {
+    every other: [Match] {
+      if reading.is_reading(other, options) {
+        choice = reading.match_at(other, at)
+        contest.covers(found_rivals[at], choice, at)
+          and contest.gap(choice, at) <= points(by_shape) - points(other)
+      }
+    }
+  } by {
+    contest.gap_is_small(options, chosen, by_shape, other, at)
+  }
+
+  prove every at in 0..regions.size {
+    every rival in found_rivals[at] {
+      any other: [Match] {
+        reading.is_reading(other, options)
+          and rivals.purpose_for(reading.match_at(other, at), purposes) == rival.purpose
+          and points(chosen) - points(other) <= rival.behind
+      }
+    }
+  } by {
+    contest.has_reading(options, chosen, rival, at)
+  }
+
   Analysis {
     entries,
     picks,
-    rivals: rivals.find(options, picks, purposes, margin),
+    rivals: found_rivals,
     thread_check,
     chosen: proof_only(chosen),
     by_shape: proof_only(by_shape),

@@ -19,7 +19,8 @@ test "the rivals are just those that trying every reading finds" (
   chosen = readings[Int(which) % readings.size]
   picks = List.filled_by(options.size, at => match_at(chosen, at))
 
-  for at, rivals in find(options, picks, purposes, margin) {
+  contest = Contest { scores: Scores(options), picks, purposes, margin }
+  for at, rivals in find(options, contest) {
     own = readings.filter(other => match_at(other, at) == picks[at]).map(model.points_of).max()
       else panic("the chosen reading is one of them")
 

@@ -106,7 +106,8 @@ fn settle(options: [List<Match>], by_shape: [Match], wanted: Int) -> List<Match>
 
   // The shapes are only overruled for a reading that's nearer to the thread count.
   claim result == by_shape
-    or (stacks_in(result) - wanted).abs() < (stacks_in(by_shape) - wanted).abs()
+    or (result.sum(each => each.stacks) - wanted).abs()
+      < (by_shape.sum(each => each.stacks) - wanted).abs()
 
   direction = (wanted - stacks_in(by_shape)).sign()
   if direction == 0 or options.is_empty() { return copy by_shape }
