@@ -44,9 +44,11 @@ fn region_from(words: [Str], start: Int, size: Int) -> Region {
 }
 
 // Writes the sketch as the kernel would.
-pub fn smaps_text(text: Str) -> Text {
+pub fn smaps_text(text: Str) -> Text { write(sketch(text)) }
+
+pub fn write(regions: [Region]) -> Text {
   var output = ""
-  for region in sketch(text) {
+  for region in regions {
     range = "{memory.address_text(region.start)}-{memory.address_text(region.end)}"
     output.add("{range} {region.permissions.utf8_lossy()} 00000000 00:00 0    {region.label}\n")
     output.add("Size: {region.size()} kB\nRss: {region.resident} kB\nSwap: {region.swapped} kB\n")

@@ -1,5 +1,6 @@
 // Reads the detailed memory map that Linux gives in /proc/PID/smaps.
 import ./memory { Kib, Permissions, Region }
+import ./smaps_rules as rules { Section }
 
 pub table Problem | message: Str {
   not_a_region    | "expected a region, as in /proc/PID/smaps"
@@ -34,6 +35,38 @@ data Draft {
   has_flags: Bool = false,
 }
 
+// The draft holds all that the section has said so far.
+spec fn Draft.is_from(self, section: Section) -> Bool {
+  fields = section.fields
+  rules.is_heading_of(section.heading, @region)
+    and rules.has_flags(fields, @region)
+    and rules.are_readable(fields)
+    and @has_flags == (rules.count(fields, "VmFlags:") == 1)
+    and @holds(0, rules.amount(fields, "Size:"))
+    and @holds(1, rules.amount(fields, "Rss:"))
+    and @holds(2, rules.amount(fields, "Swap:"))
+    and @holds(3, rules.amount(fields, "Shared_Hugetlb:"))
+    and @holds(4, rules.amount(fields, "Private_Hugetlb:"))
+}
+
+spec fn Draft.holds(self, slot: Int, amount: Int?) -> Bool {
+  0 <= slot < 5
+    and if @amounts[slot] is some(kib) {
+      amount is some(stated) and stated == kib
+    } else {
+      amount is none
+    }
+}
+
+// Each region is what its section says, and those sections are undamaged.
+spec fn are_read(regions: [Region], sections: [Section]) -> Bool {
+  regions.size <= sections.size and every at in 0..regions.size {
+    rules.describes(sections[at], regions[at])
+      and rules.is_sound(sections[at], regions[at])
+      and rules.are_alike(sections[at], sections[0])
+  }
+}
+
 // Returns the regions in order of address.
 pub fn parse(text: [u8]) -> List<Region> {
   // No byte is in two regions.
@@ -41,27 +74,70 @@ pub fn parse(text: [u8]) -> List<Region> {
     every i in 1..result.size { result[i - 1].end <= result[i].start }
   }
 
-  var regions = List<Region>(), draft: Draft? = none, first: Draft? = none, line_number = 0
-  for raw_line in text.split('\n') {
-    line_number += 1
-    line = raw_line.trim()
-    if line.is_empty() { continue }
+  // No region is dropped or made up, and each has its own addresses, label, flags and amounts.
+  spec sections = rules.sections(text.parts('\n'))
+  claim if succeeds { result.size == sections.size and are_read(result, sections) }
 
-    (first_word, rest) = cut_word(line)
-    if first_word.ends_with(":") {
-      edit current = draft else fail Invalid { line_number, problem: :not_a_region }
-      current.add_field(first_word, rest) catch problem { fail Invalid { line_number, problem } }
-    } else {
-      region = parse_heading(line) else fail Invalid { line_number, problem: :not_a_region }
-      if region.label == "[rollup]" { fail Invalid { line_number, problem: :rollup } }
-      if draft.take() is some(previous) { append(edit regions, edit first, previous) }
-      draft = Draft { line_number, region }
-    }
+  // The last line is whole.
+  claim if succeeds and text.parts('\n').last() is some(tail) {
+    tail.trim().is_empty() or tail.trim().ends_with(" kB")
   }
 
-  if draft is some(last) { append(edit regions, edit first, last) }
+  var progress = Progress {}, line_number = 0
+  for line in text.split('\n') {
+    invariant 0 <= line_number <= text.parts('\n').size
+      and _rest.remaining() == text.parts('\n')[line_number..]
+    invariant progress.has_read(rules.sections(text.parts('\n')[..line_number]))
+
+    line_number += 1
+    progress.add_line(line_number, line.trim())
+  }
+
+  if progress.draft.take() is some(last) { progress.append(last) }
   if ends_mid_line(text) { fail Invalid { line_number, problem: :unfinished } }
-  regions
+  progress.regions
+}
+
+// The regions so far. A kernel gives each the same lines, so the `first` is kept to compare with.
+data Progress { regions: List<Region> = [], first: Draft? = none, draft: Draft? = none }
+
+// These sections have been read, and the last of them is still a draft.
+spec fn Progress.has_read(self, sections: [Section]) -> Bool {
+  open = @draft else return sections.size == 0 and @has_finished(sections)
+  sections.size == @regions.size + 1
+    and open.is_from(sections[@regions.size])
+    and @has_finished(sections)
+}
+
+spec fn Progress.has_finished(self, sections: [Section]) -> Bool {
+  are_read(@regions, sections)
+    and (every i in 1..@regions.size { @regions[i - 1].end <= @regions[i].start })
+    and if @first is some(model) {
+      @regions.size > 0 and model.is_from(sections[0])
+    } else {
+      @regions.size == 0
+    }
+}
+
+fn Progress.add_line(edit self, line_number: Int, line: [u8]) {
+  claim every sections: [Section] {
+    if succeeds and (old self).has_read(sections) { @has_read(rules.with_line(sections, line)) }
+  }
+
+  if line.is_empty() { return }
+
+  (first_word, rest) = cut_word(line)
+  if first_word.ends_with(":") {
+    edit current = @draft else fail Invalid { line_number, problem: :not_a_region }
+    current.add_field(first_word, rest, proof_only(line)) catch problem {
+      fail Invalid { line_number, problem }
+    }
+  } else {
+    region = parse_heading(line) else fail Invalid { line_number, problem: :not_a_region }
+    if region.label == "[rollup]" { fail Invalid { line_number, problem: :rollup } }
+    if @draft.take() is some(previous) { @append(previous) }
+    @draft = Draft { line_number, region }
+  }
 }
 
 // The kernel ends every line. Without that, only an amount's unit shows that a line is whole.
@@ -71,12 +147,18 @@ fn ends_mid_line(text: [u8]) -> Bool {
 }
 
 fn cut_word(line: [u8]) -> ([u8], [u8]) {
+  claim result.0 == rules.first_word(line) and result.1 == rules.after_word(line)
+
   end = line.find_where(byte => byte.is_space()) else line.size
   (line[..end], line[end..].trim_start())
 }
 
 // Reads a line such as "7f00-8f00 rw-p 00000000 00:00 0   [heap]".
 fn parse_heading(line: [u8]) -> Region? {
+  claim if result is some(region) {
+    rules.is_heading_of(line, region) and region.flags.is_empty()
+  }
+
   (range, after_range) = cut_word(line)
   (permissions, after_permissions) = cut_word(after_range)
   (offset, after_offset) = cut_word(after_permissions)
@@ -108,15 +190,35 @@ fn parse_permissions(word: [u8]) -> Permissions? {
 }
 
 // Kernels keep adding fields, so those that aren't needed are skipped.
-fn Draft.add_field(edit self, key: [u8], value: [u8]) {
+fn Draft.add_field(edit self, key: [u8], value: [u8], line: ProofOnly<[u8]>) {
+  proved require key == rules.first_word(line), value == rules.after_word(line)
+  claim every section: Section {
+    if succeeds and (old self).is_from(section) {
+      @is_from(Section { heading: section.heading, fields: section.fields + [line] })
+    }
+  }
+
   if key == "VmFlags:".bytes {
     if @has_flags { fail Problem.repeated }
     @has_flags = true
-    @region.flags = value.words().map(flag => flag.utf8_lossy())
+    @region.flags = parse_flags(value)
   } else if Amount.all.first_where(amount => amount.key.bytes == key) is some(amount) {
     if @amounts[Int(amount)] is not none { fail Problem.repeated }
     @amounts[Int(amount)] = parse_amount(value) else fail Problem.bad_amount
   }
+}
+
+fn parse_flags(value: [u8]) -> List<Text> {
+  claim result == rules.flags_in(value)
+
+  var flags = List<Text>()
+  for word in value.words() {
+    invariant flags + _rest.remaining().map(each => each.utf8_lossy()) == rules.flags_in(value)
+
+    flags.push(word.utf8_lossy())
+  }
+
+  flags
 }
 
 fn parse_amount(value: [u8]) -> Kib? {
@@ -126,6 +228,12 @@ fn parse_amount(value: [u8]) -> Kib? {
 fn Draft.amount(self, amount: Amount) -> Kib? { @amounts[Int(amount)] }
 
 fn Draft.finish(self) -> Region {
+  claim every section: Section {
+    if succeeds and @is_from(section) {
+      rules.describes(section, result) and rules.is_sound(section, result)
+    }
+  }
+
   rss = @amount(:rss) else fail Problem.not_detailed
   swap = @amount(:swap) else fail Problem.not_detailed
   resident = rss + (@amount(:shared_hugetlb) else 0) + (@amount(:private_hugetlb) else 0)
@@ -152,18 +260,27 @@ fn Draft.has_same_lines(self, other: Draft) -> Bool {
     and every i in 0..@amounts.size { (@amounts[i] is none) == (other.amounts[i] is none) }
 }
 
-// A kernel gives each region the same lines, so each is compared with the `first`.
-fn append(edit regions: List<Region>, edit first: Draft?, draft: Draft) {
+fn Progress.append(edit self, draft: Draft) {
+  claim if succeeds { @regions.size == old @regions.size + 1 }
+  claim every sections: [Section] {
+    if succeeds
+        and (old self).has_finished(sections)
+        and sections.get(old @regions.size) is some(section)
+        and draft.is_from(section) {
+      @has_finished(sections)
+    }
+  }
+
   line_number = draft.line_number
   region = draft.finish() catch problem { fail Invalid { line_number, problem } }
-  if regions.last() is some(previous) and region.start < previous.end {
+  if @regions.last() is some(previous) and region.start < previous.end {
     fail Invalid { line_number, problem: :out_of_order }
   }
 
-  if first is none { first = draft }
-  if first is some(model) and not draft.has_same_lines(model) {
+  if @first is none { @first = draft }
+  if @first is some(model) and not draft.has_same_lines(model) {
     fail Invalid { line_number, problem: :uneven }
   }
 
-  regions.push(region)
+  @regions.push(region)
 }

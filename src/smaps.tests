@@ -137,3 +137,43 @@ test "a line that's lost or doubled is refused, unless it's one that isn't read"
     expect refusal(damaged) is not none
   }
 }
+
+table Label | text: Str {
+  blank     | ""
+  stack     | "[stack]"
+  deleted   | "/tmp/a b  (deleted)"
+  like_key  | "/tmp/Rss: 4 kB"
+  colon     | "anon_inode:"
+  accented  | "[anon:café]"
+}
+
+type Pages = Int where 0 <= it < 1 << 40
+
+data Piece {
+  gap: Pages,
+  spare: Pages,
+  resident: Pages,
+  swapped: Pages,
+  label: Label,
+  is_code: Bool,
+}
+
+// The claims on `parse` don't stop it from refusing a good map.
+test "a map that's written as the kernel would is accepted, and reads back" (pieces: List<Piece>) {
+  var regions = List<Region>(), address = 0
+  for piece in pieces {
+    start = address + 4 * piece.gap
+    address = start + 4 * max(piece.spare + piece.resident + piece.swapped, 1)
+    regions.push(Region {
+      start,
+      end: address,
+      permissions: if piece.is_code { ['r', '-', 'x', 's'] } else { ['-', 'w', '-', 'p'] },
+      label: piece.label.text,
+      flags: if piece.is_code { ["rd", "ex"] } else { [] },
+      resident: 4 * piece.resident,
+      swapped: 4 * piece.swapped,
+    })
+  }
+
+  expect parse(sketch.write(regions)) == regions
+}
