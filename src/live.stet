@@ -18,6 +18,11 @@ pub data Snapshot {
 pub type Failure = no_process | denied | no_memory | kept_changing | unreadable(Text)
 
 pub fn snapshot(pid: Pid) -> Snapshot {
+  // The regions come from one whole read that wasn't refused.
+  claim if succeeds {
+    any smaps.parse(_) returned parsed { parsed == result.regions }
+  }
+
   var latest: Snapshot? = none
   for _ in 0..max_attempts {
     attempt = read_once(pid) else continue

@@ -31,6 +31,10 @@ Options is cli.Cli { file as "FILE", pid as "-p --pid" }
 data Refusal { message: Text }
 
 fn read_map(file: cli.File?) -> List<Region> {
+  // All that was read is parsed, and all that was parsed is used.
+  claim before smaps.parse(parsed) { last io.Reader.read_all returned whole and whole == parsed }
+  claim if succeeds { last smaps.parse returned parsed and parsed == result }
+
   name = file?.text() else "standard input"
   text = io.reader_or_stdin(file?.path()).read_all() catch e {
     fail Refusal { message: e.unquoted() }
@@ -46,6 +50,14 @@ fn read_map(file: cli.File?) -> List<Region> {
 }
 
 fn read_process(pid: live.Pid) -> (List<Region>, threads.Count?) {
+  // If the thread count is in doubt, the user is told.
+  claim if succeeds {
+    last live.snapshot returned seen
+      and result.0 == seen.regions
+      and result.1 == seen.thread_count
+      and (seen.is_steady or Log.line called)
+  }
+
   snapshot = live.snapshot(pid) catch failure {
     fail Refusal { message: "process {pid}: {failure_text(failure)}" }
   }
@@ -68,6 +80,9 @@ fn failure_text(failure: live.Failure) -> Text {
 }
 
 fn read_patterns(file: cli.File) -> List<Pattern> {
+  claim before pattern_file.parse(parsed) { last io.read_text returned whole and whole == parsed }
+  claim if succeeds { last pattern_file.parse returned parsed and parsed == result }
+
   text = io.read_text(file.path()) catch e { fail Refusal { message: e.unquoted() } }
   pattern_file.parse(text) catch e {
     fail Refusal { message: "{file.text()}: line {e.line_number}: {e.message}" }
@@ -75,6 +90,29 @@ fn read_patterns(file: cli.File) -> List<Pattern> {
 }
 
 fn run(options: Options) -> Text {
+  // What's analyzed is what was read, with the user's options. Refused input never gets this far.
+  claim before analysis.analyze(regions, _, count, margin) {
+    margin == options.margin
+      and if options.pid is none {
+        last read_map returned saved and saved == regions and count == options.threads
+      } else {
+        last read_process returned seen and seen.0 == regions and seen.1 == count
+      }
+  }
+
+  claim before analysis.analyze(_, used, _, _) {
+    options.patterns is none or (last read_patterns returned theirs and theirs == used)
+  }
+
+  // The output ends with the summary of that analysis.
+  claim before report.summary(shown) {
+    last analysis.analyze returned found and identical(found, shown)
+  }
+
+  claim if succeeds and not options.print_patterns {
+    last report.summary returned summary and result.ends_with(summary)
+  }
+
   if options.print_patterns { return pattern_file.builtin_text }
 
   all_patterns = if options.patterns is some(file) {
@@ -94,6 +132,10 @@ fn run(options: Options) -> Text {
 }
 
 fn main() -> u8 {
+  // After a refusal there's no report, and the exit code is 2.
+  claim before io.with_stdout(_) { run returned _ }
+  claim if run failed _ { result == 2 }
+
   options = cli.read<Options>("anonmap") catch e { return cli.report(e) }
   output = run(options) catch refusal {
     return io.report(2, "anonmap: {system.unquoted_line(refusal.message)}")

@@ -159,6 +159,25 @@ test "--pid reads the map and the thread count from /proc" with scenarios {
   )
 }
 
+test "--pid says why a process can't be read" with scenarios {
+  status = "VmSize:\t32 kB\nThreads:\t1\n"
+  with_tool(() => {
+    write_file("/proc/2/status", "Threads:\t1\n")
+    expect run_command("--pid 2") == refused(
+      "process 2: it has no memory: it's a kernel thread, or it or its main thread has exited"
+    )
+
+    write_file("/proc/3/status", status)
+    write_file("/proc/3/smaps", tiny_map + tiny_map)
+    expect run_command("--pid 3")
+      == refused("process 3: its map kept changing as it was read: pause it, or try again")
+
+    write_file("/proc/3/smaps", "{tiny_map}VmFlags: rd")
+    expect run_command("--pid 3")
+      == refused("process 3: smaps: line 4: this line has no end: the map is cut short")
+  })
+}
+
 table Shape   | permissions: Str | size: Int {
   guard       | "---p"           | 4
   reservation | "---p"           | 65404

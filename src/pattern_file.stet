@@ -29,6 +29,9 @@ pub fn builtin() -> List<Pattern> {
 }
 
 pub fn parse(text: Str) -> List<Pattern> {
+  // A mistake in one line or one pattern refuses the whole file.
+  claim if succeeds { add_line never failed and Draft.finish never failed }
+
   var drafts = List<Draft>()
   for index, raw_line in text.lines() {
     line = raw_line.trim()

@@ -103,3 +103,27 @@ test wrong_with {
   "need r flag=huge"         => "expected a two-letter flag from VmFlags, not `huge`"
   "need r label=libc"        => "there's no kind of label named `libc`"
 }
+
+test "no line or test is passed over" {
+  whole = parse(builtin_text)
+  lines = builtin_text.lines()
+  for at, line in lines {
+    if line.is_blank() or line.trim().starts_with("#") { continue }
+
+    garbled = with_line(lines, at, "?{line.trim()}")
+    expect refusal(garbled).starts_with("{at + 1}: ")
+    expect differs(with_line(lines, at, ""), whole)
+    for word in line.words().filter(word => word.has('=')) {
+      expect differs(with_line(lines, at, line.replace(word, "")), whole)
+      expect refusal(with_line(lines, at, line.replace(word, "{word},"))).starts_with("{at + 1}: ")
+    }
+  }
+}
+
+fn with_line(lines: [Str], at: Int, line: Str) -> Text {
+  "{lines[..at].join("\n")}\n{line}\n{lines[at + 1..].join("\n")}"
+}
+
+fn differs(text: Str, whole: [Pattern]) -> Bool {
+  refusal(text) != "accepted" or parse(text) != whole
+}
