@@ -1,0 +1,136 @@
+// The claims stop at the analysis, so these tests read the printed report back and compare the two.
+import random
+import ./pattern_file
+import ./sketch { sketch }
+
+// Shapes that the built-in patterns read in several ways, with many close calls.
+const shapes: List<Text> = [
+  "---p 4, rw-p 300 rss=8",
+  "---p 4, rw-p 300 rss=200 swap=100",
+  "---p 4, rw-p 2000 rss=1900",
+  "---p 4, rw-p 8192 rss=8 flag=nh",
+  "---p 4, rw-p 16392 swap=16 flag=nh",
+  "rw-p 1024 rss=512",
+  "---p 256",
+  "rwxp 64 rss=64",
+  "r--p 8",
+  "rw-p 132 rss=12 label=[stack]",
+  "gap 4",
+]
+
+fn random_analysis(seed: Int) -> Analysis {
+  var rng = random.new(u64(seed))
+  map = List.filled_by(1 + rng.below(10), _ => shapes[rng.below(shapes.size)]).join(", ")
+  regions = sketch("{map}, rw-p 4 rss=4 label=[heap]")
+  analysis.analyze(regions, pattern_file.builtin(), 1 + rng.below(6), rng.below(25))
+}
+
+// Splits a table's row where there are two spaces or more.
+fn cells(line: Str) -> List<Text> {
+  line.split_text("  ").filter(cell => not cell.is_blank()).map(cell => "{cell.trim()}")
+}
+
+fn sorted_rows(lines: [Str]) -> List<List<Text>> { lines.map(cells).sorted() }
+
+fn purpose(found: Analysis, at: Int) -> Text {
+  match found.entries[at].region.label {
+    "[stack]" => "main stack"
+    "[heap]" => "main heap"
+    else => found.entries[at].guess else "unknown"
+  }
+}
+
+// The five numbers of a row that's about these regions.
+fn amounts(found: Analysis, members: [Int]) -> List<Text> {
+  regions = members.map(at => found.entries[at].region)
+  mapped = regions.sum(region => region.end - region.start)
+  resident = regions.sum(region => Int(region.resident))
+  swapped = regions.sum(region => Int(region.swapped))
+  [regions.size, mapped, mapped - resident - swapped, resident, swapped].map(n => n.with_commas())
+}
+
+fn positions(found: Analysis) -> List<Int> { List.filled_by(found.entries.size, at => at) }
+
+test "each purpose's row has just the regions that were read that way" {
+  for seed in 0..200 {
+    found = random_analysis(seed)
+    var expected = List<List<Text>>()
+    for name, members in positions(found).group_by(at => purpose(found, at)) {
+      origin = if name == "unknown" {
+        "-"
+      } else if name.starts_with("main") {
+        "kernel"
+      } else {
+        "guess"
+      }
+
+      expected.push([name, "{origin}"] + amounts(found, members))
+    }
+
+    lines = summary(found)
+    rows = lines.cut_text("\n\n").0.lines()
+    expect sorted_rows(rows[1..rows.size - 1]) == expected.sorted()
+  }
+}
+
+test "every rival is printed, with its regions and how far it's behind" {
+  for seed in 0..200 {
+    found = random_analysis(seed)
+    var doubts = Map<(Text, Text), List<(Int, Int)>>()
+    for at, rivals in found.rivals {
+      for rival in rivals {
+        key = (purpose(found, at), rival.purpose else "unknown")
+        doubts.get_or_insert(key, []).push((at, rival.behind))
+      }
+    }
+
+    var expected = List<List<Text>>()
+    for (chosen, other), members in doubts {
+      var ends = members.map(member => member.1).sorted()
+      ends = [ends[0], ends[ends.size - 1]]
+      ends.dedup()
+      behind = ends.map(points => "{points}").join(" to ")
+      expected.push([chosen, other] + amounts(found, members.map(member => member.0)) + [behind])
+    }
+
+    text = summary(found)
+    expect text.contains("No other reading comes close.") == expected.is_empty()
+    expect sorted_rows((text.cut_text("BEHIND\n").1 else "").lines()) == expected.sorted()
+  }
+}
+
+test "the printed stacks are those of the reading, and any mismatch is told" {
+  for seed in 0..200 {
+    found = random_analysis(seed)
+    count = found.thread_check.threads else panic("a count was given")
+    labeled = Int(found.entries.any(entry => entry.region.label == "[stack]"))
+    guessed = Set.of(found.picks.filter_map(pick => pick)).keys().sum(pick => pick.stacks)
+    excess = labeled + guessed - count
+    verdict = if excess == 0 {
+      "They agree."
+    } else {
+      "MISMATCH: {excess.abs().with_noun("stack", "stacks")} too {if excess > 0 { "many" } else { "few" }}."
+    }
+
+    stacks = "{labeled + guessed} ({labeled} labeled, {guessed} guessed)"
+    text = summary(found)
+    expect text.lines().has("Threads: {count}. Stacks: {stacks}. {verdict}")
+
+    // A reader is told whenever the shapes were overruled.
+    by_shape =
+      analysis.analyze(found.entries.map(entry => entry.region), pattern_file.builtin(), none, 0)
+    expect text.contains("settled close calls") == (by_shape.picks != found.picks)
+  }
+}
+
+test "the listing gives each region its purpose and its rivals" {
+  for seed in 0..200 {
+    found = random_analysis(seed)
+    rows = listing(found, pattern_file.builtin()).lines()[1..].map(cells)
+    expect rows.map(each => each[5]) == positions(found).map(at => purpose(found, at))
+    for at, rivals in found.rivals {
+      expect rows[at][6].split_text("; or ").list()[1..].map(part => "{part}")
+        == rivals.map(rival => "{rival.purpose else "unknown"}, {rival.behind} behind")
+    }
+  }
+}
