@@ -51,20 +51,23 @@ fn is_thread_stack(label: Str) -> Bool {
 }
 
 test kind_of {
-  ""                                  => none
-  "/usr/lib/libc.so.6"                => :file
-  "/tmp/[heap]"                       => :file
-  "/dev/zero (deleted)"               => :shared
-  "/SYSV00000000 (deleted)"           => :shared
-  "/memfd:frames (deleted)"           => :shared
-  "/anon_hugepage (deleted)"          => :huge_pages
-  "[heap]"                            => :heap
-  "[stack]"                           => :main_stack
-  "[stack:812]"                       => :thread_stack
-  "[anon: glibc: pthread stack: 812]" => :thread_stack
-  "[anon:stack_and_tls:812]"          => :thread_stack
-  "[anon:stack_and_tls:main]"         => :named
-  "[anon:beam profiles]"              => :named
-  "[vdso]"                            => :kernel
-  "anon_inode:[io_uring]"             => :kernel
+  ""                                     => none
+  "/usr/lib/libc.so.6"                   => :file
+  "/tmp/[heap]"                          => :file
+  "/dev/zero (deleted)"                  => :shared
+  "/SYSV00000000 (deleted)"              => :shared
+  "/memfd:frames (deleted)"              => :shared
+  "/dev/shm/frames"                      => :shared
+  "[anon_shmem:frames]"                  => :shared
+  "/anon_hugepage (deleted)"             => :huge_pages
+  "[heap]"                               => :heap
+  "[stack]"                              => :main_stack
+  "[stack:812]"                          => :thread_stack
+  "[anon: glibc: pthread stack: 812]"    => :thread_stack
+  "[anon: glibc: pthread user stack: 8]" => :thread_stack
+  "[anon:stack_and_tls:812]"             => :thread_stack
+  "[anon:stack_and_tls:main]"            => :named
+  "[anon:beam profiles]"                 => :named
+  "[vdso]"                               => :kernel
+  "anon_inode:[io_uring]"                => :kernel
 }

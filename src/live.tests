@@ -18,6 +18,7 @@ fn next_attempt(before: Str, map: Str, after: Str) {
 test "reads again if the map was torn or the threads changed" {
   next_attempt(status(2), torn_map(), status(2))
   next_attempt(status(2), good_map(), status(3))
+  next_attempt(status(6), good_map(), status(5))
   next_attempt(status(4), good_map(), status(4))
   found = snapshot(7)
   expect (found.regions.size, found.thread_count, found.is_steady) == (1, 4, true)

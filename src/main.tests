@@ -123,6 +123,17 @@ test "shows close rivals, including one that the thread count outweighed" with s
   })
 }
 
+test "by default, a rival is shown if it's 10 points behind, but not 11" with scenarios {
+  patterns = [("chosen", 50), ("near", 40), ("far", 39)].map(
+    ((name, points)) => "pattern {name}\npurpose {name}\npoints {points}\nregion it\n"
+  )
+  with_tool(() => {
+    write_file("mine", patterns.join(""))
+    output = run_command("tiny --patterns mine --regions").stdout
+    expect output.contains("chosen (it), 50 points; or near, 10 behind\n")
+  })
+}
+
 test "--regions gives the evidence for each region, and then the summary" with scenarios {
   listing = """
     ADDRESSES                  PERMS  MAPPED  RESIDENT  SWAPPED  PURPOSE        EVIDENCE
