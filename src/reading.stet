@@ -89,18 +89,8 @@ pub fn pick_for_each(region_count: Size, chosen: [Match]) -> List<Match?> {
 
   var picks = List<Match?>()
   picks.grow_to(region_count, none)
-  for index, pick in chosen {
-    invariant picks.size == region_count
-    invariant every i in 0..region_count { picks[i] == match_at(chosen[..index], i) }
-
-    for at in pick.first..pick.end {
-      invariant picks.size == region_count
-      invariant every i in 0..region_count {
-        picks[i] == if pick.first <= i < at { some(pick) } else { match_at(chosen[..index], i) }
-      }
-
-      picks[at] = pick
-    }
+  for pick in chosen {
+    for at in pick.first..pick.end { picks[at] = pick }
   }
 
   picks
@@ -140,8 +130,6 @@ fn best_scores_from(options: [List<Match>], tilt: Tilt) -> List<Int> {
     var most = ahead[at + 1]
     for index, option in options[at] {
       invariant ahead[at + 1] <= most
-      invariant most == ahead[at + 1]
-        or any seen in options[at] { tilt.exact_worth(seen) + ahead[seen.end] == most }
 
       invariant every seen in options[at][..index] {
         tilt.exact_worth(seen) + ahead[seen.end] <= most

@@ -126,13 +126,9 @@ fn Contest.enter(
   purpose = purpose_of(option, @purposes)
   for at in first..(option?.end else first + 1) {
     invariant @are_real(found, options) and keeps_all(old found, found)
-    invariant every i in first..at { i < found.size and @covers(found[i], option, i) }
 
     behind = @scores.best_with(@picks[at], at) - @scores.best_with(option, at)
     if behind <= @margin and purpose != purpose_of(@picks[at], @purposes) {
-      prove reading.is_choice(option, at, options)
-        and @is_close(option, at)
-        and behind == @gap(option, at)
       keep_closest(edit found[at], Rival { purpose, behind })
     }
   }

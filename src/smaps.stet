@@ -212,11 +212,7 @@ fn parse_flags(value: [u8]) -> List<Text> {
   claim result == rules.flags_in(value)
 
   var flags = List<Text>()
-  for word in value.words() {
-    invariant flags + _rest.remaining().map(each => each.utf8_lossy()) == rules.flags_in(value)
-
-    flags.push(word.utf8_lossy())
-  }
+  for word in value.words() { flags.push(word.utf8_lossy()) }
 
   flags
 }

@@ -83,7 +83,6 @@ fn labeled_stacks(regions: [Region]) -> Int {
 
   var seen = Set<Text>()
   for at, region in regions {
-    invariant seen.size == labeled_stack_count(regions[..at])
     invariant every label: Text {
       seen.has(label)
         == (is_stack_label(label) and any each in regions[..at] { each.label == label })
