@@ -106,17 +106,19 @@ pub fn analyze(
 
   contest = Contest { scores: reading.Scores(options), picks, purposes, margin }
   found_rivals = rivals.find(options, contest)
+
+  // `find` speaks of single choices. These steps turn that into facts about whole readings.
   prove contest.is_about(chosen, options)
   prove every at in 0..regions.size {
     every other: [Match] {
       if reading.is_reading(other, options) {
         choice = reading.match_at(other, at)
         contest.covers(found_rivals[at], choice, at)
-          and contest.gap(choice, at) <= points(by_shape) - points(other)
+          and contest.behind(choice, at) <= points(by_shape) - points(other)
       }
     }
   } by {
-    contest.gap_is_small(options, chosen, by_shape, other, at)
+    contest.is_no_farther(options, chosen, by_shape, other, at)
   }
 
   prove every at in 0..regions.size {

@@ -1,5 +1,5 @@
 // What a pattern means, as the top of builtin.patterns tells it. Only claims use these rules, and
-// they share no code with matching.stet, so that each checks the other.
+// they share only `labels.kind_of` with matching.stet, so that each checks the other.
 import ./labels
 import ./matching { Match }
 import ./memory { Region }

@@ -26,7 +26,8 @@ pub spec fn purpose_for(option: Match?, purposes: [Text]) -> Text? {
 // each pattern's purpose.
 pub data Contest { scores: Scores, picks: [Match?], purposes: [Text], margin: Margin }
 
-pub spec fn Contest.gap(self, option: Match?, at: Int) -> Int {
+// What giving the region `at` this choice loses, as in `Rival.behind`.
+pub spec fn Contest.behind(self, option: Match?, at: Int) -> Int {
   @scores.top_with(@pick(at), at) - @scores.top_with(option, at)
 }
 
@@ -36,20 +37,23 @@ pub spec fn Contest.pick(self, at: Int) -> Match? {
 
 // The choice gives the region `at` another purpose, and is within the margin.
 pub spec fn Contest.is_close(self, option: Match?, at: Int) -> Bool {
-  @gap(option, at) <= @margin
+  @behind(option, at) <= @margin
     and purpose_for(option, @purposes) != purpose_for(@pick(at), @purposes)
 }
 
+// If the choice is close, its purpose is listed.
 pub spec fn Contest.covers(self, rivals: [Rival], option: Match?, at: Int) -> Bool {
-  not @is_close(option, at) or is_listed(rivals, purpose_for(option, @purposes), @gap(option, at))
+  not @is_close(option, at)
+    or is_listed(rivals, purpose_for(option, @purposes), @behind(option, at))
 }
 
+// The rival stands for a close choice.
 pub spec fn Contest.is_real(self, rival: Rival, at: Int, options: [List<Match>]) -> Bool {
   any option: Match? {
     reading.is_choice(option, at, options)
       and @is_close(option, at)
       and rival.purpose == purpose_for(option, @purposes)
-      and rival.behind == @gap(option, at)
+      and rival.behind == @behind(option, at)
   }
 }
 
@@ -102,6 +106,7 @@ spec fn Contest.are_real(self, found: [List<Rival>], options: [List<Match>]) -> 
   }
 }
 
+// No rival has been dropped, or moved farther behind.
 spec fn keeps_all(was: [List<Rival>], now: [List<Rival>]) -> Bool {
   was.size == now.size and every at in 0..was.size {
     every rival in was[at] { is_listed(now[at], rival.purpose, rival.behind) }

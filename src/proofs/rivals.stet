@@ -10,7 +10,7 @@ pub spec fn Contest.is_about(self, chosen: [Match], options: [List<Match>]) -> B
 }
 
 // A reading's choice is no farther behind than that reading is behind the best one.
-pub proof fn Contest.gap_is_small(
+pub proof fn Contest.is_no_farther(
   self,
   options: [List<Match>],
   chosen: [Match],
@@ -24,7 +24,7 @@ pub proof fn Contest.gap_is_small(
   }
 
   claim reading.is_choice(reading.match_at(other, at), at, options)
-  claim @gap(reading.match_at(other, at), at) <= reading.points(best) - reading.points(other)
+  claim @behind(reading.match_at(other, at), at) <= reading.points(best) - reading.points(other)
 
   @scores.bounds(options, other, at)
   @scores.is_reached(options, @pick(at), at)
