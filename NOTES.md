@@ -13,8 +13,8 @@
 3. Address space that's only reserved never counts as memory in use.
 4. The reading is consistent: no region is part of two matches, and no other reading fits the shapes
    better, unless the thread count tipped a close call.
-5. If the stacks don't agree with the thread count, I'm told. They do agree if close calls can make
-   them.
+5. If the stacks don't agree with the thread count, I'm told. They do agree if calls of at most 10
+   points can make them, up to the search's limit below.
 6. If another reading is nearly as good, I'm shown it.
 7. A damaged map or pattern file is refused, and never half used.
 
@@ -28,11 +28,12 @@
 - A guard counts toward the purpose of what it guards. Unmapped gaps count toward nothing.
 - A match that scores 0 or less loses to "unknown", unless the thread count lifts it.
 - A close call is a stretch of the map that can be read another way for at most 10 points. Stacks that
-  only change together may cost up to 10 each. The calls that come nearest to the count are made.
+  change together may cost up to 10 each. If the count can't be met, the nearest reading is taken.
 - The search for close calls keeps 250,000 partial readings, shared evenly among the regions, and at
   least 8 for each. On a map with more than that, it keeps the most promising, and could miss the count.
 - Among equally doubtful stacks, the thread count changes those at the lowest addresses first.
-- `--patterns` replaces all of the built-in patterns.
+- `--patterns` replaces all of the built-in patterns, even if the file has none. A pattern file that's
+  cut short is only refused if what's left isn't valid.
 - A running process isn't paused. It's read up to 10 times, until its regions don't overlap, their
   sizes agree and its thread count holds still. If only the count keeps moving, the report comes with
   a warning.

@@ -62,25 +62,46 @@ The top of the printed file, [src/builtin.patterns](src/builtin.patterns), descr
 
 ## What's proved, and what's only tested
 
-Proved, for any map and any patterns:
-- The regions that were read don't overlap, and each is in exactly one category. A category's mapped,
-  resident and swapped amounts are the sums of its regions', and the categories' mapped amounts add
-  up to the whole map.
-- A labeled region's category comes from its label, whatever is guessed, and no match includes one.
-- A category's reserved amount is what's left of its mapped amount after the resident and swapped
-  pages, and is never negative.
-- The chosen matches share no region. No other set of the matches that were found scores more than
-  the reading by shape, which is replaced only by one that's nearer to the thread count.
-- "They agree" is the verdict just when the labeled stacks and the chosen ones add up to the thread
-  count. Counting the labeled ones is only tested.
+Proved, for any map and any patterns, of a run that doesn't panic:
+- **Reading the map.** If a map is accepted, it gives one region for each in its text, with that one's
+  addresses, permissions, label, flags and amounts, and no two overlap.
+- **Damage.** A map isn't accepted if a line that's read is repeated, if an amount is garbled, if Rss or
+  Swap is missing, if only some regions have Size, VmFlags or a hugetlb line, if a Size disagrees with
+  its addresses by more than a stack's guard page, or if its last line ends in neither a newline nor
+  "kB". A mistake that's found in a pattern file refuses the whole file. After a refusal, there's no
+  report, and the exit code is 2.
+- **Categories.** Each region is in exactly one. A category's mapped, resident and swapped amounts are
+  the sums of its regions', and the categories' mapped amounts add up to the whole map. What's reserved
+  is the rest of what's mapped, and is never negative.
+- **Labels.** A labeled region's category comes from its label, whatever is guessed, and no match
+  includes one.
+- **Matching.** The matches that are found are just those that the patterns call for, with their points
+  and stacks.
+- **The reading.** Every region's guess comes from one reading, whose matches share no region. No
+  reading scores more than the one by shape, which is replaced only by one that's nearer to the thread
+  count.
+- **The thread check.** It counts the labeled stacks, once for each label, and those of that same
+  reading. The verdict is "agree", "too few" or "too many" just when that's so, and by the right number.
+- **Rivals.** If any reading within the margin of the best gives a region another purpose, that's listed
+  as a rival. Each one that's listed comes from a real reading, no farther behind the chosen one than
+  it says.
+
+The proofs stop at the analysis and its totals. They show that the summary is written from the analysis
+of what was read, but not what its text says. What a map and a pattern mean is taken from
+[src/smaps_rules.stet](src/smaps_rules.stet) and [src/pattern_rules.stet](src/pattern_rules.stet).
 
 Only tested:
-- Reading the numbers from the map, reading patterns and /proc, and printing the report.
-- Which runs a pattern fits, what they score, and giving each region its match's purpose.
-- The rivals, and the limit on what the thread count can change. Both are compared with trying every
-  reading of small maps.
+- That a good map is accepted, on generated maps and real ones. Maps are also cut at each byte after
+  their first region, and have each line lost or doubled.
+- Turning a pattern file's text into patterns and finding its mistakes, which kind a label is, and
+  reading /proc.
+- That the thread count changes only close calls, and is met when they can meet it. Both are compared
+  with trying every reading of small maps, as are the rivals' exact points and order.
+- Printing. The rows, the thread check and the rivals are read back and compared with the analysis.
 - The built-in patterns, on shapes from real programs and on a live C program that knows the answers.
-  Swapped memory is tested only on maps that the tests wrote.
+  Swapped memory, and the Size of an old kernel's stack, are tested only on maps that the tests wrote.
+
+Checked as it runs: no region has more memory in use than its size, and no sum overflows.
 
 A guess is still a guess. The kernel merges neighboring regions that are alike, and a merged region
 gets one purpose. A map of 65,530 regions, Linux's default limit, takes under a second.
