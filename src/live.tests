@@ -59,3 +59,30 @@ test "refuses files that aren't as the kernel writes them" {
   Fs.read.answer_next(:ok(copy "VmSize:\t8 kB\n".bytes))
   expect snapshot(7) fails :unreadable("status: there's no thread count")
 }
+
+type Fate = undisturbed | torn | replaced
+type RegionCount = Int where 0 <= it <= 4
+data Turn { fate: Fate, regions_read: RegionCount }
+type Turns = List<Turn> where it.size < max_attempts
+
+fn map_of(region_count: Int) -> Text {
+  smaps_text("at 4096" + ", rw-p 8 rss=4".repeat(region_count))
+}
+
+// Once a program is replaced, Linux ends its map between two regions, and a file that was opened on
+// that map reads as empty.
+test "whatever befalls the earlier reads, the map that's used is a whole one" (turns: Turns) {
+  Fs.files["/proc/7/smaps"] = map_of(5).bytes
+  for turn in turns + [Turn { fate: :undisturbed, regions_read: 0 }] {
+    map = match turn.fate {
+      :undisturbed => map_of(5)
+      :torn => map_of(turn.regions_read + 1) + map_of(5)
+      :replaced => map_of(turn.regions_read)
+    }
+
+    next_attempt(status(2), map, status(2))
+    Disk.read_at.answer_next(:ok(if turn.fate is :replaced { 0 } else { 1 }))
+  }
+
+  expect snapshot(7).regions == smaps.parse(map_of(5))
+}
