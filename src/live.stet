@@ -33,13 +33,20 @@ pub fn snapshot(pid: Pid) -> Snapshot {
   latest else fail Failure.kept_changing
 }
 
-// Returns none if regions overlap or a Size is off, as when they're resized during the read.
+// Returns none if the process called exec during the read, or if regions overlap or a Size is off,
+// as when they're resized.
 fn read_once(pid: Pid) -> Snapshot? {
+  path: Path = "/proc/{pid}/smaps"
   count_before = read_thread_count(pid)
-  text = read_file("/proc/{pid}/smaps")
-
-  // If the process exits or execs, its map just ends early. This second look notices an exit.
+  opened_before = io.open(path) catch e { fail failure_from(e) }
+  text = read_file(path)
   thread_count = read_thread_count(pid)
+
+  // If the process exits or execs, its map just ends early. But an open map stays tied to the
+  // address space that it was opened on, and reads as empty once that's gone.
+  first_byte = opened_before.read_exact(0, 1) catch e { fail failure_from(e) }
+  if first_byte is none { return none }
+
   regions = smaps.parse(text) catch e {
     if e.problem is :out_of_order | :wrong_size { return none }
     fail Failure.unreadable("smaps: line {e.line_number}: {e.problem.message}")
@@ -70,9 +77,13 @@ fn field(status: [u8], key: Str) -> [u8]? {
 }
 
 fn read_file(path: Path) -> List<u8> {
-  io.read(path) catch e {
-    if e.reason is :missing { fail Failure.no_process }
-    if e.reason is :denied { fail Failure.denied }
-    fail Failure.unreadable(e.unquoted())
+  io.read(path) catch e { fail failure_from(e) }
+}
+
+fn failure_from(error: io.Error) -> Failure {
+  match error.reason {
+    :missing => :no_process
+    :denied => :denied
+    else => :unreadable(error.unquoted())
   }
 }

@@ -10,8 +10,9 @@ fn good_map() -> Text { smaps_text("rw-p 8 rss=4") }
 // The second region has grown over the first.
 fn torn_map() -> Text { smaps_text("rw-p 4") + good_map() }
 
-// Sets the three files that one attempt will read.
+// Sets the three files that one attempt will read. The map also has to be there to open.
 fn next_attempt(before: Str, map: Str, after: Str) {
+  Fs.files["/proc/7/smaps"] = good_map().bytes
   for text in [before, map, after] { Fs.read.answer_next(:ok(copy text.bytes)) }
 }
 
@@ -72,7 +73,6 @@ fn map_of(region_count: Int) -> Text {
 // Once a program is replaced, Linux ends its map between two regions, and a file that was opened on
 // that map reads as empty.
 test "whatever befalls the earlier reads, the map that's used is a whole one" (turns: Turns) {
-  Fs.files["/proc/7/smaps"] = map_of(5).bytes
   for turn in turns + [Turn { fate: :undisturbed, regions_read: 0 }] {
     map = match turn.fate {
       :undisturbed => map_of(5)
