@@ -281,6 +281,18 @@ test "refuses a map that's cut short, or whose lines disagree" with scenarios {
   })
 }
 
+const may_be_cut =
+  "anonmap: the map has no [stack], so it may be cut short and its totals too low\n"
+
+// `cat` saves just such a map, and succeeds, if the process exits or calls exec meanwhile.
+test "warns of a map that ends between two regions, before its main stack" with scenarios {
+  with_tool(() => {
+    output = run_command("", input: smaps_text("r-xp 400 label=/bin/laser, rw-p 132 label=[heap]"))
+    expect (output.exit_code, output.stderr) == (0, may_be_cut)
+    expect output.stdout.contains("Of 532 KiB mapped")
+  })
+}
+
 test "a reader that goes away ends the tool with 141" with scenarios {
   with_tool(() => {
     process = start_command("tiny")
