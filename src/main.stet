@@ -104,6 +104,11 @@ fn run(options: Options) -> Text {
     options.patterns is none or (last read_patterns returned theirs and theirs == used)
   }
 
+  // The main stack is near the top of a whole map. Without it, the user is warned.
+  claim before analysis.analyze(regions, _, _, _) {
+    regions.any(region => region.label == "[stack]") or Log.line called
+  }
+
   // The output ends with the summary of that analysis.
   claim before report.summary(shown) {
     last analysis.analyze returned found and identical(found, shown)

@@ -293,6 +293,23 @@ test "warns of a map that ends between two regions, before its main stack" with 
   })
 }
 
+test "wherever a map is cut, the user is told, or it has lost nothing up to its stack"
+    with scenarios {
+  map = smaps_text("rw-p 8 label=/[stack], rw-p 4 label=[stack:7], rw-p 132 rss=12 label=[stack]")
+  with_tool(() => {
+    for size in 0..=map.size {
+      output = run_command("", input: map[..size])
+      if size == map.size {
+        expect (output.exit_code, output.stderr) == (0, "")
+      } else if output.exit_code == 0 {
+        expect output.stderr == may_be_cut
+      } else {
+        expect (output.exit_code, output.stdout) == (2, "")
+      }
+    }
+  })
+}
+
 test "a reader that goes away ends the tool with 141" with scenarios {
   with_tool(() => {
     process = start_command("tiny")
