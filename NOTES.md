@@ -6,6 +6,9 @@
 - **Is the thread count a hard limit on the stacks?** It's taken as evidence only, because C
   libraries keep the stacks of finished threads, and Go keeps stacks in its heap. It settles close
   calls, and a count that still disagrees is reported.
+- **Should a map with no `[stack]` be refused?** It's probably cut short: `cat` saves such a map if the
+  process exits meanwhile. But it may be an excerpt, or from a program that unmapped its first stack,
+  so it gets a report, a warning on standard error and exit code 0.
 
 ## What must always hold
 1. Every mapped byte is in exactly one category, even if that's "unknown".
@@ -16,7 +19,8 @@
 5. If the stacks don't agree with the thread count, I'm told. They do agree if calls of at most 10
    points can make them, up to the search's limit below.
 6. If another reading is nearly as good, I'm shown it.
-7. A damaged map or pattern file is refused, and never half used.
+7. A damaged map or pattern file is refused, and never half used. For the cuts that leave a valid one,
+   see below.
 
 ## Other rules
 - Resident memory is the kernel's Rss plus hugetlb pages. A page that other processes share counts in
@@ -43,5 +47,6 @@
 - Size has to agree with the addresses. A stack that grows down may have one page more, which is how
   Linux showed its guard page before 4.12.
 - A map's last line has to end with a newline, or else with "kB".
-- A map that's cut between two regions can't be told from a whole one. Nor can one that's cut between
-  lines, after a Swap line, if no VmFlags line has come yet.
+- A map that's cut between two regions isn't refused. Nor is one that's cut between lines, after a Swap
+  line, if no VmFlags line has come yet. If that loses the `[stack]` region, the report comes with a
+  warning. A cut above that region, where there's usually just the kernel's own pages, goes unnoticed.

@@ -104,7 +104,7 @@ fn run(options: Options) -> Text {
     options.patterns is none or (last read_patterns returned theirs and theirs == used)
   }
 
-  // The main stack is near the top of a whole map. Without it, the user is warned.
+  // A whole map has the main stack near its end, so without one, the user is warned.
   claim before analysis.analyze(regions, _, _, _) {
     regions.any(region => region.label == "[stack]") or Log.line called
   }
@@ -129,6 +129,10 @@ fn run(options: Options) -> Text {
   (regions, thread_count) = match options.pid {
     some(pid) => read_process(pid)
     none => (read_map(options.file), options.threads)
+  }
+
+  if not regions.any(region => region.label == "[stack]") {
+    Log.line("anonmap: the map has no [stack], so it may be cut short and its totals too low")
   }
 
   found = analysis.analyze(regions, all_patterns, thread_count, options.margin)

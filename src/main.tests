@@ -4,6 +4,9 @@ import ./sketch { smaps_text }
 
 const tiny_map = "00001000-00009000 rw-p 00000000 00:00 0\nRss: 4 kB\nSwap: 8 kB\n"
 
+const may_be_cut =
+  "anonmap: the map has no [stack], so it may be cut short and its totals too low\n"
+
 fn with_tool(scene: fn()) {
   scenarios.run(main, autostart: false, files: [("tiny", tiny_map)], scene)
 }
@@ -40,7 +43,7 @@ test "shows each category, with the most used first" with scenarios {
 
     """
   with_tool(() => {
-    expect run_command("", input: input) == CommandResult { stdout: expected }
+    expect run_command("", input: input) == CommandResult { stdout: expected, stderr: may_be_cut }
   })
 }
 
@@ -280,9 +283,6 @@ test "refuses a map that's cut short, or whose lines disagree" with scenarios {
     expect run_command("", input: damaged) == refused("standard input: line {message}")
   })
 }
-
-const may_be_cut =
-  "anonmap: the map has no [stack], so it may be cut short and its totals too low\n"
 
 // `cat` saves just such a map, and succeeds, if the process exits or calls exec meanwhile.
 test "warns of a map that ends between two regions, before its main stack" with scenarios {
