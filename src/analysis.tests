@@ -24,6 +24,12 @@ test "stacks of other shapes" {
   expect guesses("---p 4, rw-p 8192 label=[stack:7]") == "stacks -"
 }
 
+// mlock or mprotect on a local variable splits the main stack, and Linux labels just one piece.
+test "the part of the main stack that's below a locked variable" {
+  lower = "rw-p 2052 rss=2052 flag=gd, rw-p 12 rss=12 flag=gd flag=lo"
+  expect guesses("{lower}, rw-p 1020 rss=1020 flag=gd label=[stack]") == "stack stack -"
+}
+
 test "allocator pools" {
   expect guesses("at 65536, rw-p 132 flag=nr, ---p 65404 flag=nr") == "pools pools"
   expect guesses("at 65536, rw-p 131072 rss=131072 flag=nr") == "pools"
