@@ -30,6 +30,33 @@ test "the part of the main stack that's below a locked variable" {
   expect guesses("{lower}, rw-p 1020 rss=1020 flag=gd label=[stack]") == "stack stack -"
 }
 
+table Access | letters: Str {
+  writable   | "rw-p"
+  read_only  | "r--p"
+  runnable   | "rwxp"
+}
+
+type StackPages = Int where 1 <= it <= 4096
+data StackPiece { access: Access, pages: StackPages, is_full: Bool }
+type StackPieces = List<StackPiece> where 1 <= it.size <= 6
+
+test "however the main stack is split, it's all stack, and one thread's" (pieces: StackPieces) {
+  var map = "at 65536"
+  for piece in pieces {
+    size = 4 * piece.pages
+    map.add(", {piece.access.letters} {size} rss={if piece.is_full { size } else { 4 }} flag=gd")
+  }
+
+  found = analyze(sketch("{map}, rw-p 132 flag=gd label=[stack]"), pattern_file.builtin(), 1, 10)
+  expect found.entries[..pieces.size].all(entry => entry.guess == "main stack")
+  expect found.thread_check == threads.Check { threads: 1, labeled: 1, guessed: 0, by_shape: 0 }
+}
+
+test "threads' stacks that grow down are still theirs" {
+  one = "---p 4 flag=gd, rw-p 8192 rss=8 flag=gd"
+  expect guesses("{one}, {one}") == "stacks stacks stacks stacks"
+}
+
 test "allocator pools" {
   expect guesses("at 65536, rw-p 132 flag=nr, ---p 65404 flag=nr") == "pools pools"
   expect guesses("at 65536, rw-p 131072 rss=131072 flag=nr") == "pools"
