@@ -89,6 +89,14 @@ pattern guard of a labeled stack
   region guard perms=---p size=4K..64K
   need above label=thread_stack
 
+# Locking or protecting part of the main stack splits it, and only one piece keeps the label. They're
+# all marked gd, for growing down.
+pattern split main stack
+  purpose main stack
+  points 60
+  region piece perms=r??p flag=gd
+  need above perms=r??p flag=gd
+
 # ---- Allocator pools
 
 # glibc's malloc gives threads their own heaps. Each is 64M, aligned, and opened from the bottom.
