@@ -49,6 +49,12 @@ test "a page that's both resident and swapped counts once" {
   expect (region.resident, region.swapped) == (24, 8)
 }
 
+// A program that runs from tmpfs has such a region, where the loader wrote and then took away `w`.
+test "a page that's swapped twice over counts once" {
+  region = parse("1000-9000 r--p 0 00:19 7 /tmp/laser\nRss: 0 kB\nSwap: 64 kB")[0]
+  expect (region.resident, region.swapped) == (0, 32)
+}
+
 test "a label needn't be UTF-8" {
   text = concat(["1000-2000 r--p 0 08:01 7 /caf", [u8(0xe9)], "\nRss: 0 kB\nSwap: 0 kB"])
   expect parse(text)[0].label == "/caf\u{fffd}"
