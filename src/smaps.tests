@@ -55,6 +55,27 @@ test "a page that's swapped twice over counts once" {
   expect (region.resident, region.swapped) == (0, 32)
 }
 
+type Place = nowhere | in_memory | in_swap
+data SharedPage { original: Place, own_copy: Place }
+type SharedPages = List<SharedPage> where it.size >= 1
+
+// For a read-only region, Linux adds in every swapped original, even one that has been copied.
+test "a private mapping of shared memory is accepted, wherever its pages are" (pages: SharedPages) {
+  rss = 4 * pages.count(page => {
+    page.own_copy is :in_memory or (page.own_copy is :nowhere and page.original is :in_memory)
+  })
+
+  swap = 4 * pages.sum(page => Int(page.original is :in_swap) + Int(page.own_copy is :in_swap))
+  range = "1000-{memory.address_text(4 + 4 * pages.size)}"
+  region = parse("{range} r--p 0 00:19 7 /tmp/laser\nRss: {rss} kB\nSwap: {swap} kB")[0]
+  expect (region.resident, region.in_use()) == (rss, min(rss + swap, 4 * pages.size))
+}
+
+test "more swap than copies can explain is refused" {
+  expect refusal("1000-9000 r--p 0 00:19 7 /tmp/laser\nRss: 4 kB\nSwap: 64 kB") == (1, :overfull)
+  expect refusal("1000-9000 r--s 0 00:19 7 /tmp/laser\nRss: 0 kB\nSwap: 36 kB") == (1, :overfull)
+}
+
 test "a label needn't be UTF-8" {
   text = concat(["1000-2000 r--p 0 08:01 7 /caf", [u8(0xe9)], "\nRss: 0 kB\nSwap: 0 kB"])
   expect parse(text)[0].label == "/caf\u{fffd}"
