@@ -26,7 +26,8 @@
 - Resident memory is the kernel's Rss plus hugetlb pages. A page that other processes share counts in
   full, and so does one in a region that has since been made inaccessible.
 - If a region's Rss and Swap together exceed its size, the excess is taken off Swap. The kernel can
-  count a page of privately mapped shared memory as both.
+  count a page of privately mapped shared memory twice. The map is refused if Rss alone is over the
+  size, or Swap is, unless it's a privately mapped file's and the two come to at most twice the size.
 - A name that the program gave a region, such as `[anon:frames]`, is a kernel label, and gets its own
   row. Known names of thread stacks share a row, and count as stacks.
 - A guard counts toward the purpose of what it guards. Unmapped gaps count toward nothing.

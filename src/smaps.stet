@@ -238,10 +238,12 @@ fn Draft.finish(self) -> Region {
     fail Problem.wrong_size
   }
 
-  if resident > size or swap > size { fail Problem.overfull }
-
   // In a private mapping of shared memory, the kernel can count a page twice: the process's copy as
-  // resident, and the original as swapped. Where that shows, the page counts as resident.
+  // resident or swapped, and the original as swapped. Where that shows, the page counts once.
+  has_copies = @region.permissions[3] == 'p' and @region.label.starts_with("/")
+  most_swap = if has_copies { 2 * size - resident } else { size }
+  if resident > size or swap > most_swap { fail Problem.overfull }
+
   Region { ..@region, resident, swapped: min(swap, size - resident) }
 }
 
