@@ -56,6 +56,7 @@ test kind_of {
   "/tmp/[heap]"                          => :file
   "/dev/zero (deleted)"                  => :shared
   "/SYSV00000000 (deleted)"              => :shared
+  "/SYSVOL/bin/laser"                    => :file
   "/memfd:frames (deleted)"              => :shared
   "/dev/shm/frames"                      => :shared
   "[anon_shmem:frames]"                  => :shared
