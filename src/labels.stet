@@ -72,3 +72,13 @@ test kind_of {
   "[vdso]"                               => :kernel
   "anon_inode:[io_uring]"                => :kernel
 }
+
+test "a file is a file, even if its path begins like one of the kernel's names" {
+  name = each("/SYSV", "/SYSV0000162e", "/dev/zero", "/dev/shm", "/memfd", "/anon_hugepage")
+  rest = each("OL", ".so", "2/laser")
+  expect kind_of("{name}{rest}{each("", " (deleted)")}") == :file
+}
+
+test "System V memory is shared, whatever its key" (key: u32) {
+  expect kind_of("/SYSV{key.hex(8)} (deleted)") == :shared
+}
