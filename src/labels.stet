@@ -12,13 +12,7 @@ pub table Kind | title: Str {
 }
 
 // Shared anonymous memory is backed by a hidden file, so its label looks like a path.
-const shared_prefixes: List<Text> = [
-  "/dev/zero (deleted)",
-  "/dev/shm/",
-  "/memfd:",
-  "/SYSV",
-  "[anon_shmem:",
-]
+const shared_prefixes: List<Text> = ["/dev/zero (deleted)", "/dev/shm/", "/memfd:", "[anon_shmem:"]
 
 // Each of these is followed by a thread's id. The first is from kernels before 4.5, and the rest
 // are names that glibc and Android's C library ask the kernel to keep.
@@ -39,6 +33,7 @@ pub fn kind_of(label: Str) -> Kind? {
   if is_thread_stack(label) { return :thread_stack }
   if label.starts_with("[anon:") { return :named }
   if label == "/anon_hugepage (deleted)" { return :huge_pages }
+  if is_system_v(label) { return :shared }
   if shared_prefixes.any(prefix => label.starts_with(prefix)) { return :shared }
   if label.starts_with("/") { :file } else { :kernel }
 }
@@ -48,6 +43,12 @@ fn is_thread_stack(label: Str) -> Bool {
   thread_stack_prefixes.any(
     prefix => inside.strip_prefix(prefix) is some(id) and id.to_u64() is not none
   )
+}
+
+// The eight digits are the segment's key.
+fn is_system_v(label: Str) -> Bool {
+  key = label.strip_prefix("/SYSV")?.strip_suffix(" (deleted)") else return false
+  key.size == 8 and key.parse_digits(16) is not none
 }
 
 test kind_of {
