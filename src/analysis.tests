@@ -107,3 +107,11 @@ test "a region may be one stack or several, as the count says" {
   expect verdict(map, each(2, 4)) == :agrees
   expect verdict(map, 3) == :extra(1)
 }
+
+// Each of the larger regions may be one stack or twelve.
+test "the count is met beside 32,000 mapped files, as it is without them" {
+  twelve = "---p 4, rw-p 24624 rss=8 flag=nh, "
+  doubts = pair.repeat(4) + twelve + pair + twelve + pair + twelve.repeat(5)
+  files = "r--p 4 label=/data, ".repeat(each(0, 32_000))
+  expect verdict(files + doubts, 69) == :agrees
+}
