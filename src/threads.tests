@@ -1,3 +1,4 @@
+import random
 import ./model { Draws }
 import ./sketch { sketch }
 
@@ -120,6 +121,35 @@ test "the same holds where close calls are many" {
       check_against_every_reading(model.crowded_options(u64(seed)), count)
     }
   }
+}
+
+// A region whose reading can't change the number of stacks.
+type Bystander = unmatched | clear_stack | doubtful_buffer
+
+fn bystander_at(first: Size, kind: Bystander) -> List<Match> {
+  buffer = Match { pattern: 0, first, end: first + 1, points: 20 }
+  match kind {
+    :unmatched => []
+    :clear_stack => [buffer, Match { ..buffer, pattern: 1, points: 75, stacks: 1 }]
+    :doubtful_buffer => [buffer, Match { ..buffer, pattern: 2, points: 18 }]
+  }
+}
+
+// The count is made from some of the close calls, so it's known that they can meet it.
+test "the count is met however many regions have no say in it" {
+  kind = each(Bystander.all)
+  var rng = random.new(u64(each(0..4))), options = List<List<Match>>(), count = 0
+  for _ in 0..12 {
+    first = options.size
+    stacks = 2 + rng.below(40)
+    options.push([Match { pattern: 3, first, end: first + 1, points: -rng.below(11), stacks }])
+    if first == 0 or rng.below(2) == 0 { count += stacks }
+
+    for _ in 0..2700 { options.push(bystander_at(options.size, kind)) }
+    if kind is :clear_stack { count += 2700 }
+  }
+
+  expect choose_from(options, count).1.verdict() == :agrees
 }
 
 fn verdict_of(threads: Count?, labeled: Int, guessed: Int) -> Verdict {
