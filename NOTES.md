@@ -34,8 +34,9 @@
 - A match that scores 0 or less loses to "unknown", unless the thread count lifts it.
 - A close call is a stretch of the map that can be read another way for at most 10 points. Stacks that
   change together may cost up to 10 each. If the count can't be met, the nearest reading is taken.
-- The search for close calls keeps 250,000 partial readings, shared evenly among the regions, and at
-  least 8 for each. On a map with more than that, it keeps the most promising, and could miss the count.
+- The search for close calls keeps 250,000 partial readings, shared evenly among the regions whose
+  stacks are in doubt, and at least 8 for each. With hundreds of such regions that may be too few. It
+  then keeps the most promising, and could miss the count.
 - Among equally doubtful stacks, the thread count changes those at the lowest addresses first.
 - `--patterns` replaces all of the built-in patterns, even if the file has none. A pattern file that's
   cut short is only refused if what's left isn't valid.

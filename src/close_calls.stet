@@ -26,68 +26,143 @@ data Step { from: Size, route: Size, option: Size? }
 // A rough answer to search around: the reading that's best under this tilt.
 pub data Goal { stacks: Int, tilt: Tilt }
 
+// A way on from a region: one of the matches that begin there, or for none, leaving it unknown.
+data Move { option: Size?, end: Size, stacks: Int, loss: Int, is_tipped: Bool }
+
+// The regions `first..end`.
+data Stretch { first: Size, end: Size }
+
 // Enough routes to be exact on an ordinary map, and few enough to be quick on the largest.
-pub fn route_limit(region_count: Size) -> Size { max(8, 250_000 / max(region_count, 1)) }
+fn route_limit(doubts: [Stretch]) -> Size {
+  max(8, 250_000 / max(doubts.sum(doubt => doubt.end - doubt.first), 1))
+}
 
 // Of the readings that differ from `by_shape` only in close calls, returns the nearest to the goal,
-// and of those, the one that scores most. That's exact unless more than `limit` routes reach one
-// region. Then it keeps those that the tilted reading would bring nearest to the goal.
-pub fn nearest(options: [List<Match>], by_shape: [Match], goal: Goal, limit: Size) -> List<Match> {
+// and of those, the one that scores most. That's exact unless more routes reach one region than
+// `limit`, which by default is `route_limit`. Then it keeps those that the tilted reading would
+// bring nearest to the goal.
+pub fn nearest(
+  options: [List<Match>],
+  by_shape: [Match],
+  goal: Goal,
+  limit: Size? = none,
+) -> List<Match> {
   proved require matching.is_indexed(options)
-  require limit > 0
+  require limit != 0
   claim reading.is_reading(result, options)
 
-  routes = search(options, by_shape, goal, limit)
-  var picked = List<Size?>(), step = routes[options.size][0].last
+  var picked = List<Size?>()
   picked.grow_to(options.size, none)
-  while step is some(Step { from, route, option }) {
-    picked[from] = option
-    step = routes[from][route].last
-  }
+  for pick in by_shape { picked[pick.first] = options[pick.first].find(pick) }
+  for step in search(options, by_shape, goal, limit) { picked[step.from] = step.option }
 
   follow(options, picked)
 }
 
-// Item `at` of the result has the routes that end at the region `at`, with the most promising
-// first.
-fn search(options: [List<Match>], by_shape: [Match], goal: Goal, limit: Size) -> List<List<Route>> {
+// Returns the steps of the best route, for the stretches that are in doubt.
+fn search(options: [List<Match>], by_shape: [Match], goal: Goal, limit: Size?) -> List<Step> {
   proved require matching.is_indexed(options)
 
-  plain = reading.Losses(options, Tilt {})
-  tilted = reading.Losses(options, goal.tilt)
+  moves = close_moves(options, goal.tilt)
+  doubts = stretches_in_doubt(moves)
+  most_routes = limit else route_limit(doubts)
   expected = stacks_from(reading.best(options, goal.tilt), options.size)
   shape_picks = reading.pick_for_each(options.size, by_shape)
 
-  var routes = List.filled(options.size + 1, List<Route>())
+  // Item `at` has the routes that end at the region `at`, with the most promising first.
+  var routes = List.filled(options.size + 1, List<Route>()), reached = 0
   routes[0].push(Route {})
+  for doubt in doubts {
+    passed = expected[reached] - expected[doubt.first]
+    routes[doubt.first] =
+      routes[reached].map(route => Route { ..route, stacks: route.stacks + passed })
+    reached = doubt.end
+
+    for from in doubt.first..doubt.end {
+      for move in moves[from] {
+        end = move.end
+        is_change = move.option.map(index => options[from][index]) != shape_picks[from]
+        closes_call = end == options.size or (shape_picks[end]?.first else end) == end
+        for route in 0..routes[from].size {
+          var next = routes[from][route]
+          next.call_loss += move.loss
+          next.is_tipped = next.is_tipped and move.is_tipped
+          if next.call_loss > max_loss and not next.is_tipped { continue }
+
+          next.stacks += move.stacks
+          next.loss += move.loss
+          next.last = Step { from, route, option: move.option }
+          if is_change { next.changed_to = end }
+          if closes_call { (next.call_loss, next.is_tipped) = (0, true) }
+          routes[end].push(next)
+        }
+      }
+
+      wanted = goal.stacks - expected[from + 1]
+      routes[from + 1] = most_promising(routes[from + 1], wanted, most_routes)
+    }
+  }
+
+  var steps = List<Step>(), last = routes[reached][0].last
+  while last is some(step) {
+    steps.push(step)
+    last = routes[step.from][step.route].last
+  }
+
+  steps
+}
+
+// Lists the moves from each region that could be part of a close call, or of the reading by shape.
+fn close_moves(options: [List<Match>], tilt: Tilt) -> List<List<Move>> {
+  proved require matching.is_indexed(options)
+
+  plain = reading.Losses(options, Tilt {})
+  tilted = reading.Losses(options, tilt)
+  var moves = List.filled(options.size, List<Move>())
   for from, starting_here in options {
     for index in -1..starting_here.size {
       option = starting_here.get(index)
       if option is some(found) and found.stacks == 0 and found.points <= 0 { continue }
 
-      end = option?.end else from + 1
-      loss = plain.of(option, from)
-      is_tipped = tilted.of(option, from) == 0
-      closes_call = end == options.size or (shape_picks[end]?.first else end) == end
-      for route in 0..routes[from].size {
-        var next = routes[from][route]
-        next.call_loss += loss
-        next.is_tipped = next.is_tipped and is_tipped
-        if next.call_loss > max_loss and not next.is_tipped { continue }
+      move = Move {
+        option: Size.of(index),
+        end: option?.end else from + 1,
+        stacks: option?.stacks else 0,
+        loss: plain.of(option, from),
+        is_tipped: tilted.of(option, from) == 0,
+      }
 
-        next.stacks += option?.stacks else 0
-        next.loss += loss
-        next.last = Step { from, route, option: Size.of(index) }
-        if option != shape_picks[from] { next.changed_to = end }
-        if closes_call { (next.call_loss, next.is_tipped) = (0, true) }
-        routes[end].push(next)
+      if move.loss <= max_loss or move.is_tipped { moves[from].push(move) }
+    }
+  }
+
+  moves
+}
+
+// Cuts the map wherever all routes meet, and keeps the stretches that have both a choice of moves
+// and a stack. The others hold the same number of stacks on every route, so they needn't be
+// searched.
+fn stretches_in_doubt(moves: [List<Move>]) -> List<Stretch> {
+  var doubts = List<Stretch>(), is_reached = List.filled(moves.size + 1, false)
+  var first = 0, end = 0, has_choice = false, has_stack = false
+  is_reached[0] = true
+  for from, from_here in moves {
+    if is_reached[from] {
+      if from_here.size > 1 { has_choice = true }
+      for move in from_here {
+        is_reached[move.end] = true
+        end = max(end, move.end)
+        if move.stacks > 0 { has_stack = true }
       }
     }
 
-    routes[from + 1] = most_promising(routes[from + 1], goal.stacks - expected[from + 1], limit)
+    if end == from + 1 {
+      if has_choice and has_stack { doubts.push(Stretch { first, end }) }
+      (first, has_choice, has_stack) = (end, false, false)
+    }
   }
 
-  routes
+  doubts
 }
 
 // Routes that differ only in what's behind them have the same future, so just the best is kept. Of

@@ -129,7 +129,7 @@ fn settle(options: [List<Match>], by_shape: [Match], wanted: Int) -> List<Match>
   if miss(nearest, wanted) == 0 { return nearest }
 
   goal = Goal { stacks: wanted, tilt: tilt_after(enough, direction, options.size) }
-  other = close_calls.nearest(options, by_shape, goal, close_calls.route_limit(options.size))
+  other = close_calls.nearest(options, by_shape, goal)
   if miss(other, wanted) < miss(nearest, wanted) { other } else { nearest }
 }
 
