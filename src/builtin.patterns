@@ -27,8 +27,9 @@
 #   gap-below=1M..   the unmapped space before it, and gap-above for the space after
 #
 # Commas separate alternatives, as in size=1M,8M. The matches that score the most together without
-# overlapping are picked. Of two patterns that tie, the first wins. The thread count can add up to
-# 10 points to a stack or take as many away, and by default a rival within 10 points is shown.
+# overlapping are picked. Of two that tie, the one that begins at the higher address wins, or else
+# the first pattern. The thread count can add up to 10 points to a match that holds stacks, or take as
+# many away, and by default a rival within 10 points is shown. A comment needs a line of its own.
 
 # ---- Thread stacks
 

@@ -20,3 +20,8 @@ test "two fair matches beat the good one that overlaps both" {
 test "a tie goes to the earlier pattern, and a match worth nothing isn't used" {
   expect winners([(0, 1, 5), (0, 1, 5), (1, 1, 0), (2, 1, -1)]) == [0]
 }
+
+test "of two that tie and overlap, the one that begins higher wins, whichever pattern is first" {
+  expect winners([(0, 2, 5), (1, 1, 5)]) == [1]
+  expect winners([(1, 1, 5), (0, 2, 5)]) == [0]
+}
