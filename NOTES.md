@@ -9,6 +9,14 @@
 - **Should a map with no `[stack]` be refused?** It's probably cut short: `cat` saves such a map if the
   process exits meanwhile. But it may be an excerpt, or from a program that unmapped its first stack,
   so it gets a report, a warning on standard error and exit code 0.
+- **Is a reading a rival if it differs only in how many stacks a region holds?** It isn't shown now,
+  as no amount changes. So 1,401,516 KiB of merged stacks is 171 of 8M, with "No other reading comes
+  close", though 683 of 2M scores the same. The thread count does choose between them.
+- **Should `--pid` read a process whose main thread has exited while others run?** It's refused now.
+  The id of a running thread, from /proc/PID/task, works in its place. To do that by itself, the tool
+  would need leave to list that folder.
+- **Should a pattern file with no patterns be refused?** It's accepted now, and every unlabeled region
+  is then unknown. To notice any other cut that leaves a valid file, the format would need an end mark.
 
 ## What must always hold
 1. Every mapped byte is in exactly one category, even if that's "unknown".
@@ -18,7 +26,7 @@
    better, unless the thread count tipped a close call.
 5. If the stacks don't agree with the thread count, I'm told. They do agree if calls of at most 10
    points can make them, up to the search's limit below.
-6. If another reading is nearly as good, I'm shown it.
+6. If another reading is nearly as good, and gives a region another purpose, I'm shown it.
 7. A damaged map or pattern file is refused, and never half used. For the cuts that leave a valid one,
    see below.
 
@@ -29,7 +37,8 @@
   count a page of privately mapped shared memory twice. The map is refused if Rss alone is over the
   size, or Swap is, unless it's a privately mapped file's and the two come to at most twice the size.
 - A name that the program gave a region, such as `[anon:frames]`, is a kernel label, and gets its own
-  row. Known names of thread stacks share a row, and count as stacks.
+  row. Known names of thread stacks share a row, and count as stacks. Named shared memory stays in the
+  row for shared memory.
 - A guard counts toward the purpose of what it guards. Unmapped gaps count toward nothing.
 - A match that scores 0 or less loses to "unknown", unless the thread count lifts it.
 - A close call is a stretch of the map that can be read another way for at most 10 points. Stacks that

@@ -13,8 +13,9 @@ Build it with `stet build -o tmp/anonmap`, and put that file on your PATH. Here 
     grep Threads /proc/$$/status
     anonmap saved.smaps --threads 1
 
-It exits with 0 after a report, even one with a mismatch, with 2 if it can't use its options or its
-input, and with 3 if output was lost.
+It exits with 0 after a report, even one with a mismatch or a warning, with 2 if it can't use its
+options or its input, and with 3 if output was lost. If a process exits while `cat` saves its map, the
+copy just ends early, so there's a warning for any map that lacks its main stack.
 
 ## Reading the report
 
@@ -64,12 +65,13 @@ The top of the printed file, [src/builtin.patterns](src/builtin.patterns), descr
 
 Proved, for any map and any patterns, of a run that doesn't panic:
 - **Reading the map.** If a map is accepted, it gives one region for each in its text, with that one's
-  addresses, permissions, label, flags and amounts, and no two overlap.
-- **Damage.** A map isn't accepted if a line that's read is repeated, if an amount is garbled, if Rss or
+  addresses, permissions, label, flags and amounts, and no two overlap. Swap is cut down to the room
+  that resident memory leaves.
+- **Damage.** A map isn't accepted if a line that's read is repeated, if an amount isn't in kB, if Rss or
   Swap is missing, if only some regions have Size, VmFlags or a hugetlb line, if a Size disagrees with
   its addresses by more than a stack's guard page, or if its last line ends in neither a newline nor
   "kB". A mistake that's found in a pattern file refuses the whole file. After a refusal, there's no
-  report, and the exit code is 2.
+  report, and the exit code is 2. A map with no `[stack]` gets a warning before any report.
 - **Categories.** Each region is in exactly one. A category's mapped, resident and swapped amounts are
   the sums of its regions', and the categories' mapped amounts add up to the whole map. What's reserved
   is the rest of what's mapped, and is never negative.
@@ -91,10 +93,11 @@ of what was read, but not what its text says. What a map and a pattern mean is t
 [src/smaps_rules.stet](src/smaps_rules.stet) and [src/pattern_rules.stet](src/pattern_rules.stet).
 
 Only tested:
-- That a good map is accepted, on generated maps and real ones. Maps are also cut at each byte after
-  their first region, and have each line lost or doubled.
+- That a good map is accepted, on generated maps and real ones. Maps are also cut at each byte,
+  and have each line lost or doubled.
+- That a map is refused if an amount is too large for its region, or if it has lost its first line.
 - Turning a pattern file's text into patterns and finding its mistakes, which kind a label is, and
-  reading /proc.
+  reading /proc, including from a real process that calls exec meanwhile.
 - That the thread count changes only close calls, and is met when they can meet it. Both are compared
   with trying every reading of small maps, as are the rivals' exact points and order.
 - Printing. The rows, the thread check and the rivals are read back and compared with the analysis.
