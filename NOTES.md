@@ -51,7 +51,7 @@
   cut short is only refused if what's left isn't valid.
 - A running process isn't paused. It's read up to 10 times, until its regions don't overlap, their
   sizes agree, it doesn't call exec meanwhile and its thread count holds still. If only the count keeps
-  moving, the report comes with a warning.
+  moving, the report comes with a warning. After an exec, it's given 0.1 s to load the new program.
 - A saved map is refused if its regions overlap, or one lacks Rss or Swap. Of the other lines that are
   read (Size, VmFlags and the two for hugetlb), every region has to have the same ones. None of these
   may come twice in a region.

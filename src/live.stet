@@ -1,11 +1,15 @@
 // Reads a running process's map and thread count from /proc, without stopping the process.
 import io
+import tasks
 import ./memory { Region }
 import ./smaps
 import ./threads
 
 // The kernel writes a map a few regions at a time, so a busy process can change it partway through.
 const max_attempts = 10
+
+// An exec takes some milliseconds to free a large map, and until then the new one is all but empty.
+const time_for_exec = 100ms
 
 pub type Pid = Int where 1 <= it <= 1 << 22  // Linux has no more ids than this.
 
@@ -45,7 +49,10 @@ fn read_once(pid: Pid) -> Snapshot? {
   // If the process exits or execs, its map just ends early. But an open map stays tied to the
   // address space that it was opened on, and reads as empty once that's gone.
   first_byte = opened_before.read_exact(0, 1) catch e { fail failure_from(e) }
-  if first_byte is none { return none }
+  if first_byte is none {
+    _ = tasks.sleep(time_for_exec)
+    return none
+  }
 
   regions = smaps.parse(text) catch e {
     if e.problem is :out_of_order | :wrong_size { return none }

@@ -86,3 +86,11 @@ test "whatever befalls the earlier reads, the map that's used is a whole one" (t
 
   expect snapshot(7).regions == smaps.parse(map_of(5))
 }
+
+test "after an exec, the new program is given time to load" {
+  for _ in 0..2 { next_attempt(status(2), good_map(), status(2)) }
+  Disk.read_at.answer_next(:ok(0))
+  started = Clock.monotonic()
+  expect snapshot(7).regions.size == 1
+  expect Clock.monotonic() - started >= 100ms
+}
