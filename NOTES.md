@@ -1,22 +1,7 @@
 # Notes
 
 ## Open questions about the spec
-- **Does "reserved" mean all of the address space, or the part with nothing behind it?** The report
-  has both. MAPPED is all of it, and RESERVED is what's neither resident nor swapped.
-- **Is the thread count a hard limit on the stacks?** It's taken as evidence only, because C
-  libraries keep the stacks of finished threads, and Go keeps stacks in its heap. It settles close
-  calls, and a count that still disagrees is reported.
-- **Should a map with no `[stack]` be refused?** It's probably cut short: `cat` saves such a map if the
-  process exits meanwhile. But it may be an excerpt, or from a program that unmapped its first stack,
-  so it gets a report, a warning on standard error and exit code 0.
-- **Is a reading a rival if it differs only in how many stacks a region holds?** It isn't shown now,
-  as no amount changes. So 1,401,516 KiB of merged stacks is 171 of 8M, with "No other reading comes
-  close", though 683 of 2M scores the same. The thread count does choose between them.
-- **Should `--pid` read a process whose main thread has exited while others run?** It's refused now.
-  The id of a running thread, from /proc/PID/task, works in its place. To do that by itself, the tool
-  would need leave to list that folder.
-- **Should a pattern file with no patterns be refused?** It's accepted now, and every unlabeled region
-  is then unknown. To notice any other cut that leaves a valid file, the format would need an end mark.
+None.
 
 ## What must always hold
 1. Every mapped byte is in exactly one category, even if that's "unknown".
@@ -29,8 +14,22 @@
 6. If another reading is nearly as good, and gives a region another purpose, I'm shown it.
 7. A damaged map or pattern file is refused, and never half used. For the cuts that leave a valid one,
    see below.
+8. In a comparison, before plus change equals now, in every row and column, and the places' changes
+   add up to the total change in use.
+9. Reserving address space, swapping or a changed guess never alters the total in use.
+10. Every address whose purpose changed within a run is counted once under "Same addresses, another
+    purpose".
+11. A map saved by `--save` gives the report that `--pid` would have given from that read.
 
 ## Other rules
+- MAPPED is all of the address space, and RESERVED is what's neither resident nor swapped.
+- The thread count is only evidence, because C libraries keep the stacks of finished threads, and Go
+  keeps stacks in its heap. It settles close calls, and a count that still disagrees is reported.
+- A map with no `[stack]` gets a report, a warning on standard error and exit code 0.
+- A rival needs another purpose. A reading that differs only in how many stacks a region holds isn't
+  shown, though the thread count does choose between them.
+- An empty pattern file is accepted, and every unlabeled region is then unknown.
+- A process whose main thread has exited is refused. The id of a running thread works in its place.
 - Resident memory is the kernel's Rss plus hugetlb pages. A page that other processes share counts in
   full, and so does one in a region that has since been made inaccessible.
 - If a region's Rss and Swap together exceed its size, the excess is taken off Swap. The kernel can
@@ -61,3 +60,30 @@
 - A map that's cut between two regions isn't refused. Nor is one that's cut between lines, after a Swap
   line, if no VmFlags line has come yet. If that loses the `[stack]` region, the report comes with a
   warning. A cut above that region, where there's usually just the kernel's own pages, goes unnoticed.
+
+### Saving
+- `--save` prints `Threads: COUNT` and then the map's bytes, both from the read that `--pid` accepted,
+  with that read's warnings. It's refused without `--pid`, or with `--since` or `--regions`. A damaged
+  `--patterns` file is still refused.
+- A saved map's very first line may be `Threads:`, one or more spaces or tabs, and a count. It acts as
+  `--threads` does, which overrides it. A count that `--threads` would refuse is damage, even if it's
+  overridden. So is a `Threads:` line anywhere else, even after nothing but a blank line.
+
+### Comparing
+- Each map is read as it would be alone. `--patterns` and `--margin` apply to both, and `--threads` and
+  `--regions` only to the newer. If either is refused, there's no report on the other, and if both are
+  bad, the refusal is OLD's. A refusal or a warning about OLD names it.
+- A change is now minus before, with a sign unless it's 0.
+- "Change by purpose" has a row for each purpose and source where any number changed, and always the
+  total. It's sorted by IN USE and then MAPPED, greatest gain first, and then by purpose and source in
+  byte order.
+- An old and a new region that share an address are in one place, and so on along any chain. Touching
+  isn't enough. A place's addresses run from the lowest of its regions' to the highest.
+- The places whose memory in use changed are listed by the size of the change, up or down, and then by
+  address. After ten, one row sums the rest, and its count has commas like any other number there.
+- WAS and IS give the purpose of the place's region with most in use in that map, the lowest on a tie,
+  even if that's nothing. `-` means that the map has no region there.
+- "Same addresses, another purpose" ignores the source, so a guessed stack that gains a stack's label
+  isn't in it. It's sorted largest first, and then by WAS and IS in byte order.
+- Two maps are from different runs if both have a `[stack]`, and no `[stack]` region of one shares an
+  address with one of the other. Addresses then aren't compared. There's no other check.
