@@ -9,7 +9,7 @@ import ./pattern_file
 import ./patterns { Pattern }
 import ./report
 import ./rivals
-import ./smaps
+import ./saved_map { SavedMap }
 import ./threads
 
 // Says what a process's unlabeled memory is probably for.
@@ -30,23 +30,26 @@ Options is cli.Cli { file as "FILE", pid as "-p --pid" }
 // Why the input can't be used, in words for the user.
 data Refusal { message: Text }
 
-fn read_map(file: cli.File?) -> List<Region> {
+fn read_map(file: cli.File?) -> SavedMap {
   // All that was read is parsed, and all that was parsed is used.
-  claim before smaps.parse(parsed) { last io.Reader.read_all returned whole and whole == parsed }
-  claim if succeeds { last smaps.parse returned parsed and parsed == result }
+  claim before saved_map.parse(parsed) {
+    last io.Reader.read_all returned whole and whole == parsed
+  }
+
+  claim if succeeds { last saved_map.parse returned parsed and parsed == result }
 
   name = file?.text() else "standard input"
   text = io.reader_or_stdin(file?.path()).read_all() catch e {
     fail Refusal { message: e.unquoted() }
   }
 
-  regions = smaps.parse(text) catch e {
+  saved = saved_map.parse(text) catch e {
     fail Refusal { message: "{name}: line {e.line_number}: {e.problem.message}" }
   }
 
-  if regions.is_empty() { fail Refusal { message: "{name}: the map has no regions" } }
+  if saved.regions.is_empty() { fail Refusal { message: "{name}: the map has no regions" } }
 
-  regions
+  saved
 }
 
 fn read_process(pid: live.Pid) -> (List<Region>, threads.Count?) {
@@ -94,7 +97,9 @@ fn run(options: Options) -> Text {
   claim before analysis.analyze(regions, _, count, margin) {
     margin == options.margin
       and if options.pid is none {
-        last read_map returned saved and saved == regions and count == options.threads
+        last read_map returned saved
+          and saved.regions == regions
+          and count == (options.threads else saved.thread_count)
       } else {
         last read_process returned seen and seen.0 == regions and seen.1 == count
       }
@@ -128,7 +133,10 @@ fn run(options: Options) -> Text {
 
   (regions, thread_count) = match options.pid {
     some(pid) => read_process(pid)
-    none => (read_map(options.file), options.threads)
+    none => {
+      saved = read_map(options.file)
+      (saved.regions, options.threads else saved.thread_count)
+    }
   }
 
   if not regions.any(region => region.label == "[stack]") {

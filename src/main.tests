@@ -96,6 +96,50 @@ test "checks the stacks against the thread count" with scenarios {
   })
 }
 
+test "a saved map's first line acts as --threads, which overrides it" with scenarios {
+  map = smaps_text(doubtful_map)
+  with_tool(() => {
+    for count in ["1", "3", "+3", "003", "4194304", "0", "-1", "4194305", "3.0", "0x3", "three"] {
+      by_option = run_command("--threads {count}", input: map)
+      by_line = run_command("", input: "Threads: {count}\n{map}")
+      expect (by_line.exit_code, by_line.stdout) == (by_option.exit_code, by_option.stdout)
+    }
+
+    expect run_command("--threads 2", input: "Threads: 3\n{map}")
+      == run_command("--threads 2", input: map)
+    expect run_command("--threads 2", input: "Threads: 0\n{map}") == refused(
+      "standard input: line 1: expected a space, and then a thread count from 1 to 4194304"
+    )
+    expect run_command("", input: "Threads: 3\n")
+      == refused("standard input: the map has no regions")
+  })
+}
+
+test "a saved thread count is checked, and can settle a close call" with scenarios {
+  map = smaps_text("---p 4, rw-p 300 rss=8, gap 4, rw-p 132 rss=12 label=[stack]")
+  expected = """
+    PURPOSE        SOURCE  REGIONS  MAPPED  RESERVED  RESIDENT  SWAPPED
+    main stack     kernel        1     132       120        12        0
+    large buffers  guess         1     300       292         8        0
+    unknown        -             1       4         4         0        0
+    total (KiB)                  3     436       416        20        0
+
+    Of 436 KiB mapped, 20 KiB is in use (resident or swapped), and 416 KiB is only reserved.
+
+    Threads: 1. Stacks: 1 (1 labeled, 0 guessed). They agree.
+
+    Close rivals, and how many points their shapes score behind:
+    READ AS        COULD BE       REGIONS  MAPPED  RESERVED  RESIDENT  SWAPPED  BEHIND
+    large buffers  thread stacks        1     300       292         8        0       0
+    unknown        thread stacks        1       4         4         0        0       0
+
+    """
+  with_tool(() => {
+    expect run_command("", input: "Threads: 1\n{map}") == CommandResult { stdout: expected }
+    expect run_command("", input: "Threads: 2\n{map}").stdout.contains("settled close calls")
+  })
+}
+
 test "meets the count with one of two stacks that would fence a buffer" with scenarios {
   input = smaps_text("---p 4, rw-p 300 rss=8, ".repeat(2) + "gap 4, rw-p 132 label=[stack]")
   with_tool(() => {

@@ -13,6 +13,8 @@ pub table Problem | message: Str {
   overfull        | "this region holds more memory than it has room for"
   out_of_order    | "this region begins before the previous one ends"
   rollup          | "this is smaps_rollup, which has no regions: use smaps"
+  bad_count       | "expected a space, and then a thread count from 1 to 4194304"
+  misplaced_count | "a thread count can only be on the first line of a saved map"
 }
 
 pub data Invalid { line_number: Int, problem: Problem }
@@ -127,6 +129,7 @@ fn Progress.add_line(edit self, line_number: Int, line: [u8]) {
   if line.is_empty() { return }
 
   (first_word, rest) = cut_word(line)
+  if first_word == "Threads:".bytes { fail Invalid { line_number, problem: :misplaced_count } }
   if first_word.ends_with(":") {
     edit current = @draft else fail Invalid { line_number, problem: :not_a_region }
     current.add_field(first_word, rest, proof_only(line)) catch problem {
