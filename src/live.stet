@@ -14,6 +14,7 @@ const time_for_exec = 100ms
 pub type Pid = Int where 1 <= it <= 1 << 22  // Linux has no more ids than this.
 
 pub data Snapshot {
+  text: List<u8>,  // The map as the kernel wrote it.
   regions: List<Region>,
   thread_count: threads.Count,
   is_steady: Bool,  // The thread count was the same before and after the map was read.
@@ -22,9 +23,9 @@ pub data Snapshot {
 pub type Failure = no_process | denied | no_memory | kept_changing | unreadable(Text)
 
 pub fn snapshot(pid: Pid) -> Snapshot {
-  // The regions come from one whole read that wasn't refused.
+  // The text and the regions come from one whole read that wasn't refused.
   claim if succeeds {
-    any smaps.parse(_) returned parsed { parsed == result.regions }
+    any smaps.parse(text) returned parsed { text == result.text and parsed == result.regions }
   }
 
   var latest: Snapshot? = none
@@ -61,7 +62,7 @@ fn read_once(pid: Pid) -> Snapshot? {
 
   if regions.is_empty() { return none }
 
-  Snapshot { regions, thread_count, is_steady: thread_count == count_before }
+  Snapshot { text, regions, thread_count, is_steady: thread_count == count_before }
 }
 
 fn read_thread_count(pid: Pid) -> threads.Count {

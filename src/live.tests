@@ -38,6 +38,14 @@ test "if the threads never settle, says so, and still gives the map" {
   expect (found.regions.size, found.thread_count, found.is_steady) == (1, 3, false)
 }
 
+test "the text and the count are from the read that was accepted, even if it wasn't the last" {
+  next_attempt(status(2), map_of(1), status(3))
+  next_attempt(status(3), map_of(2), status(4))
+  for _ in 2..max_attempts { next_attempt(status(5), torn_map(), status(5)) }
+  found = snapshot(7)
+  expect found.text == map_of(2).bytes and found.thread_count == 4
+}
+
 test "never uses a torn map" {
   for _ in 0..max_attempts { next_attempt(status(2), torn_map(), status(2)) }
   expect snapshot(7) fails :kept_changing

@@ -17,13 +17,16 @@ data Options {
   file: cli.File?,  // a saved copy of /proc/PID/smaps; with no FILE or --pid, standard input
   pid: live.Pid?,  // read this running process
   threads: threads.Count?,  // how many threads the process had when its map was saved
+  save: Bool,  // with --pid, print the thread count and the map, in place of a report
   regions: Bool,  // list every region, with the evidence for its purpose
   margin: rivals.Margin = 10,  // show rivals that are at most N points behind
   patterns: cli.File?,  // use the patterns in this file, in place of the built-in ones
   print_patterns: Bool,  // print the built-in patterns, as a start for your own
 }
   where pid is none or (file is none and threads is none),
-    "--pid can't be used with FILE or --threads"
+    "--pid can't be used with FILE or --threads",
+    not save or pid is not none, "--save needs --pid",
+    not (save and regions), "--save can't be used with --regions"
 
 Options is cli.Cli { file as "FILE", pid as "-p --pid" }
 
@@ -52,13 +55,10 @@ fn read_map(file: cli.File?) -> SavedMap {
   saved
 }
 
-fn read_process(pid: live.Pid) -> (List<Region>, threads.Count?) {
+fn read_process(pid: live.Pid) -> live.Snapshot {
   // If the thread count is in doubt, the user is told.
   claim if succeeds {
-    last live.snapshot returned seen
-      and result.0 == seen.regions
-      and result.1 == seen.thread_count
-      and (seen.is_steady or Log.line called)
+    last live.snapshot returned seen and result == seen and (seen.is_steady or Log.line called)
   }
 
   snapshot = live.snapshot(pid) catch failure {
@@ -69,7 +69,7 @@ fn read_process(pid: live.Pid) -> (List<Region>, threads.Count?) {
     Log.line("anonmap: threads kept starting or ending, so the thread count may not fit the map")
   }
 
-  (snapshot.regions, snapshot.thread_count)
+  snapshot
 }
 
 fn failure_text(failure: live.Failure) -> Text {
@@ -92,7 +92,20 @@ fn read_patterns(file: cli.File) -> List<Pattern> {
   }
 }
 
-fn run(options: Options) -> Text {
+// A whole map has the main stack near its end.
+fn warn_if_cut(regions: [Region]) {
+  if not regions.any(region => region.label == "[stack]") {
+    Log.line("anonmap: the map has no [stack], so it may be cut short and its totals too low")
+  }
+}
+
+fn save_process(pid: live.Pid) -> List<u8> {
+  snapshot = read_process(pid)
+  warn_if_cut(snapshot.regions)
+  saved_map.write(snapshot.thread_count, snapshot.text)
+}
+
+fn run(options: Options) -> List<u8> {
   // What's analyzed is what was read, with the user's options. Refused input never gets this far.
   claim before analysis.analyze(regions, _, count, margin) {
     margin == options.margin
@@ -101,7 +114,7 @@ fn run(options: Options) -> Text {
           and saved.regions == regions
           and count == (options.threads else saved.thread_count)
       } else {
-        last read_process returned seen and seen.0 == regions and seen.1 == count
+        last read_process returned seen and seen.regions == regions and count == seen.thread_count
       }
   }
 
@@ -119,11 +132,11 @@ fn run(options: Options) -> Text {
     last analysis.analyze returned found and identical(found, shown)
   }
 
-  claim if succeeds and not options.print_patterns {
+  claim if succeeds and not options.print_patterns and not options.save {
     last report.summary returned summary and result.ends_with(summary)
   }
 
-  if options.print_patterns { return pattern_file.builtin_text }
+  if options.print_patterns { return pattern_file.builtin_text.bytes }
 
   all_patterns = if options.patterns is some(file) {
     read_patterns(file)
@@ -131,21 +144,24 @@ fn run(options: Options) -> Text {
     pattern_file.builtin()
   }
 
+  if options.save and options.pid is some(pid) { return save_process(pid) }
+
   (regions, thread_count) = match options.pid {
-    some(pid) => read_process(pid)
+    some(pid) => {
+      snapshot = read_process(pid)
+      (snapshot.regions, some(snapshot.thread_count))
+    }
     none => {
       saved = read_map(options.file)
       (saved.regions, options.threads else saved.thread_count)
     }
   }
 
-  if not regions.any(region => region.label == "[stack]") {
-    Log.line("anonmap: the map has no [stack], so it may be cut short and its totals too low")
-  }
-
+  warn_if_cut(regions)
   found = analysis.analyze(regions, all_patterns, thread_count, options.margin)
   summary = report.summary(found)
-  if options.regions { "{report.listing(found, all_patterns)}\n{summary}" } else { summary }
+  listing = if options.regions { "{report.listing(found, all_patterns)}\n" } else { "" }
+  concat([listing, summary])
 }
 
 fn main() -> u8 {

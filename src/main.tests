@@ -236,6 +236,27 @@ test "--pid says why a process can't be read" with scenarios {
   })
 }
 
+test "--save prints the count and the map, which give the report that --pid does" with scenarios {
+  (map, warning) = each((smaps_text(doubtful_map), ""), (tiny_map, may_be_cut))
+  count = each(2, 3, 4000)
+  with_tool(() => {
+    write_file("/proc/41/smaps", map)
+    write_file("/proc/41/status", "VmSize:\t16832 kB\nThreads:\t{count}\n")
+    saved = run_command("--pid 41 --save")
+    expect saved == CommandResult { stdout: "Threads: {count}\n{map}", stderr: warning }
+    expect run_command("--regions", input: saved.stdout) == run_command("--pid 41 --regions")
+  })
+}
+
+test "--save needs a process, and makes no report" with scenarios {
+  with_tool(() => {
+    expect run_command(each("--save tiny", "--save")) == refused("--save needs --pid (see --help)")
+    expect run_command("--pid 41 --save --regions")
+      == refused("--save can't be used with --regions (see --help)")
+    expect run_command("--pid 41 --save") == refused("process 41: no such process")
+  })
+}
+
 table Shape   | permissions: Str | size: Int {
   guard       | "---p"           | 4
   reservation | "---p"           | 65404

@@ -7,6 +7,10 @@ const blanks = ascii_set(" \t")
 
 pub data SavedMap { regions: List<Region>, thread_count: threads.Count? }
 
+pub fn write(thread_count: threads.Count, map_text: [u8]) -> List<u8> {
+  concat(["Threads: {thread_count}\n", map_text])
+}
+
 pub fn parse(text: [u8]) -> SavedMap {
   (thread_count, map_text) = cut_thread_count(text)
   regions = smaps.parse(map_text) catch e {

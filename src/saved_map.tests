@@ -16,6 +16,12 @@ test "a map may begin with its thread count" {
   expect parse(line + map) == SavedMap { regions, thread_count: 12 }
 }
 
+test "what's written reads back, even if a label isn't UTF-8" (count: threads.Count) {
+  map = concat(["1000-2000 r--p 0 08:01 7 /caf", [u8(0xe9)], "\nRss: 0 kB\nSwap: 0 kB\n"])
+  expect write(count, map).ends_with(map)
+  expect parse(write(count, map)) == SavedMap { regions: smaps.parse(map), thread_count: count }
+}
+
 test "a bad count is damage" {
   value = each("", " ", "3", " 0", " -3", " 4194305", " 3 4", " 3 kB", " {"9".repeat(30)}")
   expect refusal("Threads:{value}\n{smaps_text(two_regions)}") == (1, :bad_count)

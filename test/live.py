@@ -25,6 +25,7 @@ with subprocess.Popen("./laser", stdin=subprocess.PIPE, stdout=subprocess.PIPE, 
         truth.append((int(address, 16), purpose))
 
     report = anonmap("--pid", laser.pid, "--regions")
+    Path("kept").write_text(anonmap("--pid", laser.pid, "--save"))
     saved = Path(f"/proc/{laser.pid}/smaps").read_text()
 
 rows = [re.split(r"  +", line) for line in report.splitlines()]
@@ -34,6 +35,9 @@ for address, purpose in truth:
     assert row[5] == purpose, f"{address:x} is in {purpose}:\n{report}"
 
 assert re.search(r"Threads: 7\. Stacks: 7 .* They agree", report), report
+
+# The saved map carries its own thread count.
+assert re.search(r"Threads: 7\. Stacks: 7 .* They agree", anonmap("kept"))
 
 
 def kernel_sum(field):
