@@ -2,13 +2,14 @@
 import cli
 import io
 import system
-import ./analysis
+import ./analysis { Analysis }
+import ./change_report
 import ./live
 import ./memory { Region }
 import ./pattern_file
 import ./patterns { Pattern }
 import ./report
-import ./rivals
+import ./rivals { Margin }
 import ./saved_map { SavedMap }
 import ./threads
 
@@ -18,15 +19,16 @@ data Options {
   pid: live.Pid?,  // read this running process
   threads: threads.Count?,  // how many threads the process had when its map was saved
   save: Bool,  // with --pid, print the thread count and the map, in place of a report
+  since: cli.File?,  // show what changed since this saved map
   regions: Bool,  // list every region, with the evidence for its purpose
-  margin: rivals.Margin = 10,  // show rivals that are at most N points behind
+  margin: Margin = 10,  // show rivals that are at most N points behind
   patterns: cli.File?,  // use the patterns in this file, in place of the built-in ones
   print_patterns: Bool,  // print the built-in patterns, as a start for your own
 }
   where pid is none or (file is none and threads is none),
     "--pid can't be used with FILE or --threads",
     not save or pid is not none, "--save needs --pid",
-    not (save and regions), "--save can't be used with --regions"
+    not save or (since is none and not regions), "--save can't be used with --since or --regions"
 
 Options is cli.Cli { file as "FILE", pid as "-p --pid" }
 
@@ -92,39 +94,60 @@ fn read_patterns(file: cli.File) -> List<Pattern> {
   }
 }
 
-// A whole map has the main stack near its end.
-fn warn_if_cut(regions: [Region]) {
-  if not regions.any(region => region.label == "[stack]") {
-    Log.line("anonmap: the map has no [stack], so it may be cut short and its totals too low")
+// Reads the process, the file or standard input.
+fn read_input(options: Options) -> SavedMap {
+  claim if succeeds {
+    if options.pid is none {
+      last read_map returned saved
+        and result.regions == saved.regions
+        and result.thread_count == (options.threads else saved.thread_count)
+    } else {
+      last read_process returned seen
+        and result.regions == seen.regions
+        and result.thread_count == seen.thread_count
+    }
   }
+
+  if options.pid is some(pid) {
+    snapshot = read_process(pid)
+    return SavedMap { regions: snapshot.regions, thread_count: snapshot.thread_count }
+  }
+
+  saved = read_map(options.file)
+  SavedMap { regions: saved.regions, thread_count: options.threads else saved.thread_count }
 }
 
-fn save_process(pid: live.Pid) -> List<u8> {
-  snapshot = read_process(pid)
-  warn_if_cut(snapshot.regions)
-  saved_map.write(snapshot.thread_count, snapshot.text)
+// A whole map has the main stack near its end. Only an earlier map needs a name.
+fn warn_if_cut(regions: [Region], name: Str?) {
+  if regions.any(region => region.label == "[stack]") { return }
+
+  prefix = if name is some(known) { "{known}: " } else { "" }
+  warning = "the map has no [stack], so it may be cut short and its totals too low"
+  Log.line("anonmap: {system.unquoted_line(prefix + warning)}")
 }
 
-fn run(options: Options) -> List<u8> {
+fn analyze_map(map: SavedMap, name: Str?, all_patterns: [Pattern], margin: Margin) -> Analysis {
+  // Without a main stack, the user is warned.
+  claim before analysis.analyze(regions, _, _, _) {
+    regions.any(region => region.label == "[stack]") or Log.line called
+  }
+
+  warn_if_cut(map.regions, name)
+  analysis.analyze(map.regions, all_patterns, map.thread_count, margin)
+}
+
+fn full_report(found: Analysis, all_patterns: [Pattern], lists_regions: Bool) -> Text {
+  summary = report.summary(found)
+  if lists_regions { "{report.listing(found, all_patterns)}\n{summary}" } else { summary }
+}
+
+fn describe(options: Options, all_patterns: [Pattern]) -> Text {
   // What's analyzed is what was read, with the user's options. Refused input never gets this far.
   claim before analysis.analyze(regions, _, count, margin) {
     margin == options.margin
-      and if options.pid is none {
-        last read_map returned saved
-          and saved.regions == regions
-          and count == (options.threads else saved.thread_count)
-      } else {
-        last read_process returned seen and seen.regions == regions and count == seen.thread_count
-      }
-  }
-
-  claim before analysis.analyze(_, used, _, _) {
-    options.patterns is none or (last read_patterns returned theirs and theirs == used)
-  }
-
-  // A whole map has the main stack near its end, so without one, the user is warned.
-  claim before analysis.analyze(regions, _, _, _) {
-    regions.any(region => region.label == "[stack]") or Log.line called
+      and last read_input returned map
+      and map.regions == regions
+      and map.thread_count == count
   }
 
   // The output ends with the summary of that analysis.
@@ -132,8 +155,38 @@ fn run(options: Options) -> List<u8> {
     last analysis.analyze returned found and identical(found, shown)
   }
 
-  claim if succeeds and not options.print_patterns and not options.save {
+  claim if succeeds {
     last report.summary returned summary and result.ends_with(summary)
+  }
+
+  found = analyze_map(read_input(options), none, all_patterns, options.margin)
+  full_report(found, all_patterns, options.regions)
+}
+
+fn compare(old_file: cli.File, options: Options, all_patterns: [Pattern]) -> Text {
+  old_map = read_map(old_file)
+  new_map = read_input(options)
+  before = analyze_map(old_map, old_file.text(), all_patterns, options.margin)
+  now = analyze_map(new_map, none, all_patterns, options.margin)
+  "Before:\n{report.summary(before)}\n"
+    + "Now:\n{full_report(now, all_patterns, options.regions)}\n"
+    + change_report.sections(before.entries, now.entries)
+}
+
+fn save_process(pid: live.Pid) -> List<u8> {
+  snapshot = read_process(pid)
+  warn_if_cut(snapshot.regions, none)
+  saved_map.write(snapshot.thread_count, snapshot.text)
+}
+
+fn run(options: Options) -> List<u8> {
+  claim before analysis.analyze(_, used, _, _) {
+    options.patterns is none or (last read_patterns returned theirs and theirs == used)
+  }
+
+  // For one map, the output is just its report.
+  claim if succeeds and not options.print_patterns and not options.save and options.since is none {
+    last describe returned text and result == text.bytes
   }
 
   if options.print_patterns { return pattern_file.builtin_text.bytes }
@@ -145,23 +198,11 @@ fn run(options: Options) -> List<u8> {
   }
 
   if options.save and options.pid is some(pid) { return save_process(pid) }
-
-  (regions, thread_count) = match options.pid {
-    some(pid) => {
-      snapshot = read_process(pid)
-      (snapshot.regions, some(snapshot.thread_count))
-    }
-    none => {
-      saved = read_map(options.file)
-      (saved.regions, options.threads else saved.thread_count)
-    }
+  if options.since is some(old_file) {
+    return compare(old_file, options, all_patterns).into_bytes()
   }
 
-  warn_if_cut(regions)
-  found = analysis.analyze(regions, all_patterns, thread_count, options.margin)
-  summary = report.summary(found)
-  listing = if options.regions { "{report.listing(found, all_patterns)}\n" } else { "" }
-  concat([listing, summary])
+  describe(options, all_patterns).into_bytes()
 }
 
 fn main() -> u8 {

@@ -251,9 +251,55 @@ test "--save prints the count and the map, which give the report that --pid does
 test "--save needs a process, and makes no report" with scenarios {
   with_tool(() => {
     expect run_command(each("--save tiny", "--save")) == refused("--save needs --pid (see --help)")
-    expect run_command("--pid 41 --save --regions")
-      == refused("--save can't be used with --regions (see --help)")
+    expect run_command("--pid 41 --save {each("--regions", "--since tiny")}")
+      == refused("--save can't be used with --since or --regions (see --help)")
     expect run_command("--pid 41 --save") == refused("process 41: no such process")
+  })
+}
+
+// The part of a comparison that comes before the changes.
+fn both_reports(arguments: Str, input: Str = "") -> Text {
+  run_command(arguments, input: input).stdout.cut_text("Change by purpose:\n").0
+}
+
+test "--since reports on each map as it would alone, with the options that apply to it"
+    with scenarios {
+  for_both = each("", "--margin 15", "--patterns mine")
+  for_newer = each("new", "new --threads 2", "new --regions", "--pid 41", "")
+  map = smaps_text(doubtful_map.replace("rss=316", "rss=400"))
+  with_tool(() => {
+    write_file("mine", "pattern frame\npurpose frames\npoints 5\nregion it perms=rw-p")
+    write_file("old", "Threads: 3\n{smaps_text(doubtful_map)}")
+    write_file("new", "Threads: 5\n{map}")
+    write_file("/proc/41/smaps", map)
+    write_file("/proc/41/status", "VmSize:\t16832 kB\nThreads:\t4\n")
+    before = run_command("old {for_both}").stdout
+    now = run_command("{for_newer} {for_both}", input: map).stdout
+    expect both_reports("--since old {for_newer} {for_both}", map)
+      == "Before:\n{before}\nNow:\n{now}\n"
+  })
+}
+
+test "if either map is refused there's no report, and a refusal of OLD names it" with scenarios {
+  with_tool(() => {
+    write_file("monday.map", "Threads: 0\n{tiny_map}")
+    write_file("empty", "")
+    expect run_command("--since monday.map {each("tiny", "empty")}")
+      == refused("monday.map: line 1: expected a space, and then a thread count from 1 to 4194304")
+    expect run_command("--since absent tiny") == refused("absent: no such file or folder")
+    expect run_command("--since empty tiny") == refused("empty: the map has no regions")
+    expect run_command("--since tiny") == refused("standard input: the map has no regions")
+    expect run_command("--since tiny --pid 42") == refused("process 42: no such process")
+  })
+}
+
+test "a warning about OLD names it" with scenarios {
+  about_old = may_be_cut.replace("anonmap: ", "anonmap: tiny: ")
+  with_tool(() => {
+    write_file("whole", smaps_text(doubtful_map))
+    expect run_command("--since tiny whole").stderr == about_old
+    expect run_command("--since whole tiny").stderr == may_be_cut
+    expect run_command("--since tiny tiny").stderr == about_old + may_be_cut
   })
 }
 

@@ -4,7 +4,7 @@ import ./analysis { Analysis }
 import ./memory { address_text }
 import ./patterns { Pattern }
 import ./threads
-import ./totals { Category, Totals, Usage }
+import ./totals { Totals, Usage }
 
 pub fn summary(found: Analysis) -> Text {
   sums = totals.add_up(found.entries)
@@ -24,7 +24,7 @@ pub fn listing(found: Analysis, all_patterns: [Pattern]) -> Text {
       region.size().with_commas(),
       region.resident.with_commas(),
       region.swapped.with_commas(),
-      title(entry.category()),
+      entry.category().title(),
       evidence(found, at, all_patterns),
     ])
   }
@@ -52,7 +52,7 @@ fn evidence(found: Analysis, at: Size, all_patterns: [Pattern]) -> Text {
 fn usage_section(sums: Totals) -> Text {
   var rows: List<List<Text>> = [heading(["PURPOSE", "SOURCE"])]
   for entry in sums.by_category.entry_list().sorted_by(entry => weight_order(entry.value)) {
-    rows.push(row([title(entry.key), source(entry.key)], entry.value))
+    rows.push(row([entry.key.title(), entry.key.source()], entry.value))
   }
 
   overall = sums.overall
@@ -91,7 +91,7 @@ fn rival_section(found: Analysis) -> Text {
   var doubts = Map<(Text, Text), Doubt>()
   for at, entry in found.entries {
     for rival in found.rivals[at] {
-      key = (title(entry.category()), rival.purpose else "unknown")
+      key = (entry.category().title(), rival.purpose else "unknown")
       edit doubt =
         doubts.get_or_insert(key, Doubt { closest: rival.behind, farthest: rival.behind })
       doubt.usage.add(entry.region)
@@ -116,33 +116,21 @@ fn rival_section(found: Analysis) -> Text {
 fn weight_order(usage: Usage) -> (Int, Int) { (-usage.in_use(), -usage.mapped) }
 
 // Each row has two names, and then numbers.
-fn usage_table(rows: [List<Text>]) -> Text {
+pub fn usage_table(rows: [List<Text>]) -> Text {
   unicode.format_table(rows, [:left, :left, :right, :right, :right, :right, :right, :right])
 }
 
-fn heading(take names: List<Text>) -> List<Text> {
+pub fn heading(take names: List<Text>) -> List<Text> {
   names + ["REGIONS", "MAPPED", "RESERVED", "RESIDENT", "SWAPPED"]
 }
 
+// The numbers that go under the heading.
+pub fn columns(usage: Usage) -> List<Int> {
+  [usage.regions, usage.mapped, usage.reserved(), usage.resident, usage.swapped]
+}
+
 fn row(take names: List<Text>, usage: Usage) -> List<Text> {
-  numbers = [usage.regions, usage.mapped, usage.reserved(), usage.resident, usage.swapped]
-  names + numbers.map(number => number.with_commas())
-}
-
-fn title(category: Category) -> Text {
-  match category {
-    :labeled(kind) => kind.title
-    :named(text) | :guessed(text) => text
-    :unknown => "unknown"
-  }
-}
-
-fn source(category: Category) -> Text {
-  match category {
-    :labeled(_) | :named(_) => "kernel"
-    :guessed(_) => "guess"
-    :unknown => "-"
-  }
+  names + columns(usage).map(number => number.with_commas())
 }
 
 fn size_text(kib: Int) -> Text {

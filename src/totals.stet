@@ -8,6 +8,22 @@ pub type Category =
   | guessed(Text)  // This is a pattern's purpose.
   | unknown
 
+pub fn Category.title(self) -> Text {
+  match self {
+    :labeled(kind) => kind.title
+    :named(text) | :guessed(text) => text
+    :unknown => "unknown"
+  }
+}
+
+pub fn Category.source(self) -> Text {
+  match self {
+    :labeled(_) | :named(_) => "kernel"
+    :guessed(_) => "guess"
+    :unknown => "-"
+  }
+}
+
 // A region, and the purpose that its shape suggests, if any.
 pub data Entry { region: Region, guess: Text? = none }
 
@@ -48,6 +64,8 @@ pub fn Usage.add(edit self, region: Region) {
 }
 
 pub data Totals { by_category: Map<Category, Usage>, overall: Usage }
+
+pub fn Totals.usage(self, category: Category) -> Usage { @by_category.get(category) else Usage {} }
 
 // The usage is that of just those entries that are in the category.
 spec fn is_usage_of(usage: Usage, entries: [Entry], category: Category) -> Bool {
