@@ -1,10 +1,16 @@
 // Writes what changed between two maps, for a person to read.
+import unicode
 import ./changes
+import ./memory { address_text }
+import ./places { Place }
 import ./report
 import ./totals { Entry, Totals, Usage }
 
+const max_places_listed = 10
+
 pub fn sections(before: [Entry], now: [Entry]) -> Text {
-  purpose_section(changes.between(totals.add_up(before), totals.add_up(now)))
+  by_purpose = purpose_section(changes.between(totals.add_up(before), totals.add_up(now)))
+  [by_purpose, place_section(places.changed(before, now))].join("\n")
 }
 
 fn purpose_section(change: Totals) -> Text {
@@ -23,6 +29,33 @@ fn purpose_section(change: Totals) -> Text {
 
 fn row(take names: List<Text>, change: Usage) -> List<Text> {
   names + (report.columns(change) + [change.in_use()]).map(signed)
+}
+
+fn place_section(changed: [Place]) -> Text {
+  if changed.is_empty() { return "Memory in use changed nowhere.\n" }
+
+  var rows: List<List<Text>> = [["ADDRESSES", "WAS", "IS", "BEFORE", "NOW", "CHANGE"]]
+  listed = changed.first_items(max_places_listed)
+  for place in listed {
+    addresses = "{address_text(place.start)}-{address_text(place.end)}"
+    rows.push(
+      place_row([addresses, place.before.purpose else "-", place.now.purpose else "-"], [place])
+    )
+  }
+
+  rest = changed[listed.size..]
+  if not rest.is_empty() {
+    rows.push(place_row(["{rest.size.with_commas()} more", "", ""], rest))
+  }
+
+  "Where memory in use changed:\n"
+    + unicode.format_table(rows, [:left, :left, :left, :right, :right, :right])
+}
+
+fn place_row(take names: List<Text>, summed: [Place]) -> List<Text> {
+  before = summed.sum(place => place.before.in_use)
+  now = summed.sum(place => place.now.in_use)
+  names + [before.with_commas(), now.with_commas(), signed(now - before)]
 }
 
 fn signed(change: Int) -> Text {

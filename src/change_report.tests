@@ -38,3 +38,49 @@ test "the total is shown even if nothing changed" {
     """
   expect sections(map, map).starts_with(expected)
 }
+
+// Each amount is what's resident in one of a row of buffers.
+fn buffers(amounts: [Int]) -> List<Entry> {
+  text = amounts.map(amount => "rw-p 300 rss={amount}").join(", gap 724, ")
+  sketch("at {0x7f00_0000_0000 / 1024}, {text}")
+    .map(region => Entry { region, guess: "large buffers" })
+}
+
+test "ten places are listed, and one row sums the rest" {
+  now = buffers([164, 60, 200, 260, 160, 152, 168, 180, 120, 220, 172, 156, 176])
+  expected = """
+    Where memory in use changed:
+    ADDRESSES                  WAS            IS             BEFORE  NOW  CHANGE
+    7f0000100000-7f000014b000  large buffers  large buffers     160   60    -100
+    7f0000300000-7f000034b000  large buffers  large buffers     160  260    +100
+    7f0000900000-7f000094b000  large buffers  large buffers     160  220     +60
+    7f0000200000-7f000024b000  large buffers  large buffers     160  200     +40
+    7f0000800000-7f000084b000  large buffers  large buffers     160  120     -40
+    7f0000700000-7f000074b000  large buffers  large buffers     160  180     +20
+    7f0000c00000-7f0000c4b000  large buffers  large buffers     160  176     +16
+    7f0000a00000-7f0000a4b000  large buffers  large buffers     160  172     +12
+    7f0000500000-7f000054b000  large buffers  large buffers     160  152      -8
+    7f0000600000-7f000064b000  large buffers  large buffers     160  168      +8
+    2 more                                                      320  320       0
+
+    """
+  expect place_section(places.changed(buffers(List.filled(13, 160)), now)) == expected
+}
+
+// The words of the last row, if this many places each grew from 4 KiB to 12.
+fn last_place_row(count: Size) -> Text {
+  changed = places.changed(buffers(List.filled(count, 4)), buffers(List.filled(count, 12)))
+  place_section(changed).lines()[min(count, 11) + 1].words().list().join(" ")
+}
+
+test last_place_row {
+  10   => "7f0000900000-7f000094b000 large buffers large buffers 4 12 +8"
+  11   => "1 more 4 12 +8"
+  1010 => "1,000 more 4,000 12,000 +8,000"
+}
+
+test "reserving, swapping, splitting and a new guess change memory in use nowhere" {
+  before = guessed("rw-p 16 rss=12", ["pools"])
+  now = guessed("rw-p 8 swap=8, rw-p 64 rss=4, gap 4, ---p 1024", ["buffers", none, none])
+  expect sections(before, now).contains("\n\nMemory in use changed nowhere.\n")
+}
