@@ -2,6 +2,7 @@
 import unicode
 import ./changes
 import ./memory { address_text }
+import ./overlaps
 import ./places { Place }
 import ./report
 import ./totals { Entry, Totals, Usage }
@@ -10,7 +11,12 @@ const max_places_listed = 10
 
 pub fn sections(before: [Entry], now: [Entry]) -> Text {
   by_purpose = purpose_section(changes.between(totals.add_up(before), totals.add_up(now)))
-  [by_purpose, place_section(places.changed(before, now))].join("\n")
+  if overlaps.are_different_runs(before, now) {
+    return "{by_purpose}\nThe maps are from different runs, so addresses aren't compared.\n"
+  }
+
+  by_place = place_section(places.changed(before, now))
+  [by_purpose, by_place, repurposed_section(overlaps.repurposed(before, now))].join("\n")
 }
 
 fn purpose_section(change: Totals) -> Text {
@@ -56,6 +62,17 @@ fn place_row(take names: List<Text>, summed: [Place]) -> List<Text> {
   before = summed.sum(place => place.before.in_use)
   now = summed.sum(place => place.now.in_use)
   names + [before.with_commas(), now.with_commas(), signed(now - before)]
+}
+
+fn repurposed_section(amounts: Map<(Text, Text), Int>) -> Text {
+  if amounts.is_empty() { return "No address changed its purpose.\n" }
+
+  var rows: List<List<Text>> = [["WAS", "IS", "MAPPED"]]
+  for entry in amounts.entry_list().sorted_by(entry => (-entry.value, entry.key)) {
+    rows.push([entry.key.0, entry.key.1, entry.value.with_commas()])
+  }
+
+  "Same addresses, another purpose:\n" + unicode.format_table(rows, [:left, :left, :right])
 }
 
 fn signed(change: Int) -> Text {

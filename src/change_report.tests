@@ -84,3 +84,27 @@ test "reserving, swapping, splitting and a new guess change memory in use nowher
   now = guessed("rw-p 8 swap=8, rw-p 64 rss=4, gap 4, ---p 1024", ["buffers", none, none])
   expect sections(before, now).contains("\n\nMemory in use changed nowhere.\n")
 }
+
+test "pairs of purposes are sorted by size and then by their bytes, whatever their source" {
+  text = "rw-p 4, rw-p 4, rw-p 4, rw-p 1024, rw-p 4, rw-p 64"
+  before = guessed(text, ["b", "b", "Z", none, none, "thread stacks"])
+  now = guessed("{text} label=[stack:7]", ["c", "a", "c", "b", "b", none])
+  expected = """
+    Same addresses, another purpose:
+    WAS      IS  MAPPED
+    unknown  b    1,028
+    Z        c        4
+    b        a        4
+    b        c        4
+
+    """
+  expect sections(before, now).ends_with("\n\n{expected}")
+}
+
+test "stacks that only touch are from different runs, and one that grew is not" {
+  before = guessed("at 1000, rw-p 132 label=[stack]", [none])
+  expect sections(before, guessed("at 868, rw-p 132 label=[stack]", [none]))
+    .ends_with("0\n\nThe maps are from different runs, so addresses aren't compared.\n")
+  expect sections(before, guessed("at 868, rw-p 264 label=[stack]", [none]))
+    .ends_with("0\n\nMemory in use changed nowhere.\n\nNo address changed its purpose.\n")
+}
