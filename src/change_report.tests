@@ -1,3 +1,6 @@
+import ./analysis { Analysis }
+import ./map_pairs { map_pair }
+import ./pattern_file
 import ./sketch { sketch }
 
 // Reads a sketch, and gives its regions these guesses in turn.
@@ -107,4 +110,58 @@ test "stacks that only touch are from different runs, and one that grew is not" 
     .ends_with("0\n\nThe maps are from different runs, so addresses aren't compared.\n")
   expect sections(before, guessed("at 868, rw-p 264 label=[stack]", [none]))
     .ends_with("0\n\nMemory in use changed nowhere.\n\nNo address changed its purpose.\n")
+}
+
+// The numbers at the end of each row of a printed table, by the words before them.
+fn printed_rows(lines: [Str], columns: Size) -> Map<Text, List<Int>> {
+  var rows = Map<Text, List<Int>>()
+  for line in lines {
+    words = line.words().list()
+    rows[words[..words.size - columns].join(" ")] = words.last_items(columns)
+      .map(word => word.replace(",", "").to_int() else panic("expected a number"))
+  }
+
+  rows
+}
+
+fn printed_usage(found: Analysis) -> Map<Text, List<Int>> {
+  summary = report.summary(found)
+  printed_rows(summary.cut_text("\n\n").0.lines()[1..], 5)
+}
+
+fn analyzed(entries: [Entry]) -> Analysis {
+  all_patterns = pattern_file.parse(
+    "pattern a\npurpose pools\npoints 5\nregion it size=8K\n"
+      + "pattern b\npurpose main stack\npoints 5\nregion it size=12K\n"
+  )
+  analysis.analyze(entries.map(entry => entry.region), all_patterns, none, 0)
+}
+
+test "as printed, before plus change is now, and the places add up to the total" {
+  for seed in 0..300 {
+    pair = map_pair(seed)
+    (before, now) = (analyzed(pair.0), analyzed(pair.1))
+    (old_rows, new_rows) = (printed_usage(before), printed_usage(now))
+    text = sections(before.entries, now.entries)
+    parts = text.split_text("\n\n").list()
+    change_rows = printed_rows(parts[0].lines()[2..], 6)
+
+    var expected = Map<Text, List<Int>>()
+    for name in old_rows.keys() + new_rows.keys() {
+      was = old_rows.get(name) else List.filled(5, 0)
+      current = new_rows.get(name) else List.filled(5, 0)
+      change = List.filled_by(5, column => current[column] - was[column])
+      if was != current or name == "total (KiB)" {
+        expected[name] = change + [change[3] + change[4]]
+      }
+    }
+
+    expect change_rows == expected
+    if parts[1].starts_with("The maps are from different runs") { continue }
+
+    place_lines = parts[1].lines()
+    place_rows = printed_rows(place_lines[min(2, place_lines.size)..], 3).values()
+    expect place_rows.all(numbers => numbers[0] + numbers[2] == numbers[1])
+    expect place_rows.sum(numbers => numbers[2]) == change_rows["total (KiB)"][5]
+  }
 }
