@@ -174,6 +174,16 @@ fn compare(old_file: cli.File, options: Options, all_patterns: [Pattern]) -> Tex
 }
 
 fn save_process(pid: live.Pid) -> List<u8> {
+  // The count and the text are from one read, and without a main stack, the user is warned.
+  claim before saved_map.write(count, text) {
+    last read_process returned seen
+      and seen.thread_count == count
+      and seen.text == text
+      and (seen.regions.any(region => region.label == "[stack]") or Log.line called)
+  }
+
+  claim if succeeds { last saved_map.write returned saved and saved == result }
+
   snapshot = read_process(pid)
   warn_if_cut(snapshot.regions, none)
   saved_map.write(snapshot.thread_count, snapshot.text)
@@ -187,6 +197,10 @@ fn run(options: Options) -> List<u8> {
   // For one map, the output is just its report.
   claim if succeeds and not options.print_patterns and not options.save and options.since is none {
     last describe returned text and result == text.bytes
+  }
+
+  claim if succeeds and not options.print_patterns and options.save {
+    last save_process returned saved and result == saved
   }
 
   if options.print_patterns { return pattern_file.builtin_text.bytes }

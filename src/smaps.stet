@@ -85,11 +85,19 @@ pub fn parse(text: [u8]) -> List<Region> {
     tail.trim().is_empty() or tail.trim().ends_with(" kB")
   }
 
+  // No line gives a thread count, which only belongs before a saved map.
+  claim if succeeds {
+    every line in text.parts('\n') { rules.first_word(line.trim()) != "Threads:".bytes }
+  }
+
   var progress = Progress {}, line_number = 0
   for line in text.split('\n') {
     invariant 0 <= line_number <= text.parts('\n').size
       and _rest.remaining() == text.parts('\n')[line_number..]
     invariant progress.has_read(rules.sections(text.parts('\n')[..line_number]))
+    invariant every earlier in text.parts('\n')[..line_number] {
+      rules.first_word(earlier.trim()) != "Threads:".bytes
+    }
 
     line_number += 1
     progress.add_line(line_number, line.trim())
@@ -125,6 +133,8 @@ fn Progress.add_line(edit self, line_number: Int, line: [u8]) {
   claim every sections: [Section] {
     if succeeds and (old self).has_read(sections) { @has_read(rules.with_line(sections, line)) }
   }
+
+  claim if succeeds { rules.first_word(line) != "Threads:".bytes }
 
   if line.is_empty() { return }
 
