@@ -15,6 +15,11 @@ pub fn Place.change(self) -> Int { @now.in_use - @before.in_use }
 
 // Returns the largest change first, whether up or down, and then the lowest address.
 pub fn changed(before: [Entry], now: [Entry]) -> List<Place> {
+  // The places' changes add up to the total change in use.
+  claim result.sum(place => place.now.in_use - place.before.in_use)
+    == totals.in_use(now) - totals.in_use(before)
+  claim every place in result { place.now.in_use != place.before.in_use }
+
   find_all(before, now)
     .filter(place => place.change() != 0)
     .sorted_by(place => (-place.change().abs(), place.start))
@@ -22,8 +27,15 @@ pub fn changed(before: [Entry], now: [Entry]) -> List<Place> {
 
 // Each map has to be in order of address.
 fn find_all(before: [Entry], now: [Entry]) -> List<Place> {
+  claim result.sum(place => place.before.in_use) == totals.in_use(before)
+  claim result.sum(place => place.now.in_use) == totals.in_use(now)
+
   var places = List<Place>(), old_at = 0, new_at = 0
   while old_at < before.size or new_at < now.size {
+    invariant old_at <= before.size and new_at <= now.size
+    invariant places.sum(place => place.before.in_use) == totals.in_use(before[..old_at])
+    invariant places.sum(place => place.now.in_use) == totals.in_use(now[..new_at])
+
     (old_first, new_first) = (old_at, new_at)
     start = min(next_start(before, old_at), next_start(now, new_at))
 
@@ -58,6 +70,8 @@ fn next_start(entries: [Entry], at: Size) -> Kib {
 }
 
 fn contents(entries: [Entry]) -> Contents {
+  claim result.in_use == totals.in_use(entries)
+
   fullest = entries.max_by(entry => entry.region.in_use())  // On a tie, this is the first.
   Contents {
     in_use: entries.sum(entry => entry.region.in_use()),

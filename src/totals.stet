@@ -67,6 +67,10 @@ pub data Totals { by_category: Map<Category, Usage>, overall: Usage }
 
 pub fn Totals.usage(self, category: Category) -> Usage { @by_category.get(category) else Usage {} }
 
+pub spec fn in_use(entries: [Entry]) -> Int {
+  entries.sum(entry => entry.region.resident + entry.region.swapped)
+}
+
 // The usage is that of just those entries that are in the category.
 spec fn is_usage_of(usage: Usage, entries: [Entry], category: Category) -> Bool {
   usage.regions == entries.count(entry => entry.category() == category)
@@ -89,6 +93,8 @@ pub fn add_up(entries: [Entry]) -> Totals {
   claim result.overall.mapped == entries.sum(entry => entry.region.end - entry.region.start)
   claim result.overall.resident == entries.sum(entry => entry.region.resident)
   claim result.overall.swapped == entries.sum(entry => entry.region.swapped)
+
+  claim result.overall.resident + result.overall.swapped == in_use(entries)
 
   // No byte is lost or counted twice, and no category uses more than it maps.
   claim result.by_category.values().sum(usage => usage.mapped) == result.overall.mapped
