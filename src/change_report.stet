@@ -10,6 +10,8 @@ import ./totals { Entry, Totals, Usage }
 const max_places_listed = 10
 
 pub fn sections(before: [Entry], now: [Entry]) -> Text {
+  proved require overlaps.is_in_order(now)
+
   by_purpose = purpose_section(changes.between(totals.add_up(before), totals.add_up(now)))
   if overlaps.are_different_runs(before, now) {
     return "{by_purpose}\nThe maps are from different runs, so addresses aren't compared.\n"

@@ -28,6 +28,8 @@ pub fn snapshot(pid: Pid) -> Snapshot {
     any smaps.parse(text) returned parsed { text == result.text and parsed == result.regions }
   }
 
+  claim if succeeds { memory.is_in_order(result.regions) }
+
   var latest: Snapshot? = none
   for _ in 0..max_attempts {
     attempt = read_once(pid) else continue

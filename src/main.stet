@@ -6,6 +6,7 @@ import ./analysis { Analysis }
 import ./change_report
 import ./live
 import ./memory { Region }
+import ./overlaps
 import ./pattern_file
 import ./patterns { Pattern }
 import ./report
@@ -108,6 +109,8 @@ fn read_input(options: Options) -> SavedMap {
     }
   }
 
+  claim if succeeds { memory.is_in_order(result.regions) }
+
   if options.pid is some(pid) {
     snapshot = read_process(pid)
     return SavedMap { regions: snapshot.regions, thread_count: snapshot.thread_count }
@@ -131,6 +134,8 @@ fn analyze_map(map: SavedMap, name: Str?, all_patterns: [Pattern], margin: Margi
   claim before analysis.analyze(regions, _, _, _) {
     regions.any(region => region.label == "[stack]") or Log.line called
   }
+
+  claim if memory.is_in_order(map.regions) { overlaps.is_in_order(result.entries) }
 
   warn_if_cut(map.regions, name)
   analysis.analyze(map.regions, all_patterns, map.thread_count, margin)
@@ -164,6 +169,12 @@ fn describe(options: Options, all_patterns: [Pattern]) -> Text {
 }
 
 fn compare(old_file: cli.File, options: Options, all_patterns: [Pattern]) -> Text {
+  // Nothing is analyzed until both maps are accepted, and the patterns and the margin apply to
+  // both.
+  claim before analysis.analyze(_, used, _, margin) {
+    read_input returned _ and used == all_patterns and margin == options.margin
+  }
+
   old_map = read_map(old_file)
   new_map = read_input(options)
   before = analyze_map(old_map, old_file.text(), all_patterns, options.margin)

@@ -22,6 +22,10 @@ pub fn Region.size(self) -> Kib { @end - @start }
 
 pub fn Region.in_use(self) -> Kib { @resident + @swapped }
 
+pub spec fn is_in_order(regions: [Region]) -> Bool {
+  every i in 1..regions.size { regions[i - 1].end <= regions[i].start }
+}
+
 // Writes an address in bytes, in hexadecimal, as the kernel does.
 pub fn address_text(address: Kib) -> Text {
   // The two halves are written apart because the address in bytes may not fit in an Int.

@@ -27,9 +27,7 @@ pub fn parse(text: [u8]) -> SavedMap {
     last cut_thread_count(whole) returned cut and whole == text and cut.0 == result.thread_count
   }
 
-  claim if succeeds {
-    every i in 1..result.regions.size { result.regions[i - 1].end <= result.regions[i].start }
-  }
+  claim if succeeds { memory.is_in_order(result.regions) }
 
   (thread_count, map_text) = cut_thread_count(text)
   regions = smaps.parse(map_text) catch e {
