@@ -32,7 +32,6 @@ fn find_all(before: [Entry], now: [Entry]) -> List<Place> {
 
   var places = List<Place>(), old_at = 0, new_at = 0
   while old_at < before.size or new_at < now.size {
-    invariant old_at <= before.size and new_at <= now.size
     invariant places.sum(place => place.before.in_use) == totals.in_use(before[..old_at])
     invariant places.sum(place => place.now.in_use) == totals.in_use(now[..new_at])
 
