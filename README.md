@@ -9,9 +9,16 @@ Build it with `stet build -o tmp/anonmap`, and put that file on your PATH. Here 
     anonmap --pid $$                  # a running process
     anonmap --pid $$ --regions        # every region too, with the evidence for its purpose
 
-    cat /proc/$$/smaps > saved.smaps  # a map from another time or machine
+    anonmap --pid $$ --save > saved   # its thread count and its map, to read later or elsewhere
+    anonmap saved
+    anonmap --pid $$ --since saved    # what has changed since then
+
+    cat /proc/$$/smaps > saved.smaps  # a map from a machine that doesn't have this tool
     grep Threads /proc/$$/status
     anonmap saved.smaps --threads 1
+
+A saved map's first line may be `Threads: COUNT`, which `--threads` overrides. A process whose main
+thread has exited is refused, so give `--pid` the id of a running thread, from `/proc/PID/task`.
 
 It exits with 0 after a report, even one with a mismatch or a warning, with 2 if it can't use its
 options or its input, and with 3 if output was lost. If a process exits while `cat` saves its map, the
@@ -47,6 +54,45 @@ This is an idle Java program, with some rows left out. Amounts are in KiB.
   A negative number means that the shapes favor the rival, and the thread count outweighed them. A
   region with two rivals is in two of these rows.
 
+## Hunting a leak
+
+Save a map once the program has warmed up, let it work for a while, and compare:
+
+    anonmap --pid 4596 --save > monday.map
+    anonmap --pid 4596 --since monday.map   # or, with two saved maps: --since monday.map friday.map
+
+That prints both reports, and then what changed, as now minus before. In this C program, a worker
+thread never frees what it allocates, and another thread has started:
+
+    Change by purpose:
+    PURPOSE          SOURCE  REGIONS  MAPPED  RESERVED  RESIDENT  SWAPPED   IN USE
+    allocator pools  guess         0       0   -19,688   +19,688        0  +19,688
+    thread stacks    guess        +2  +8,196    +8,188        +8        0       +8
+    total (KiB)                   +2  +8,196   -11,500   +19,696        0  +19,696
+
+    Where memory in use changed:
+    ADDRESSES                  WAS              IS               BEFORE     NOW   CHANGE
+    7fc120000000-7fc124000000  allocator pools  allocator pools       4  19,692  +19,688
+    7fc1241cf000-7fc1249cf000  -                thread stacks         0       8       +8
+
+    No address changed its purpose.
+
+- Start with the total IN USE, which is resident plus swapped. Reserving address space, swapping and a
+  changed guess don't alter it. Here the new stack is all of the growth in MAPPED, but the pool is
+  the leak.
+- The second section says where, whatever was guessed. Old and new regions that share addresses are
+  one place, so a region that grew, split or merged is still one row. WAS and IS are for the place's
+  region with most in use. After ten places, one row sums the rest.
+- If one purpose gained what another lost, look at the third section, "Same addresses, another
+  purpose". It gives the KiB of addresses that both maps have and read differently: either the guess
+  changed, or the program reused them.
+- `--patterns` and `--margin` apply to both maps, and `--threads` and `--regions` only to the newer.
+
+If both maps have a `[stack]` and those share no address, they're from different runs, and only
+purposes are compared. **That's the only check.** Maps of different runs, or of different programs, are
+compared by address if their stacks overlap, as they do after a fork or with address randomization
+off, or if either lacks a `[stack]`.
+
 ## Your own patterns
 
     anonmap --print-patterns > my.patterns
@@ -69,9 +115,10 @@ Proved, for any map and any patterns, of a run that doesn't panic:
   that resident memory leaves.
 - **Damage.** A map isn't accepted if a line that's read is repeated, if an amount isn't in kB, if Rss or
   Swap is missing, if only some regions have Size, VmFlags or a hugetlb line, if a Size disagrees with
-  its addresses by more than a stack's guard page, or if its last line ends in neither a newline nor
-  "kB". A mistake that's found in a pattern file refuses the whole file. After a refusal, there's no
-  report, and the exit code is 2. A map with no `[stack]` gets a warning before any report.
+  its addresses by more than a stack's guard page, if a `Threads:` line isn't its first, or if its last
+  line ends in neither a newline nor "kB". A mistake that's found in a pattern file refuses the whole
+  file. After a refusal, there's no report, and the exit code is 2. A map with no `[stack]` gets a
+  warning before any report.
 - **Categories.** Each region is in exactly one. A category's mapped, resident and swapped amounts are
   the sums of its regions', and the categories' mapped amounts add up to the whole map. What's reserved
   is the rest of what's mapped, and is never negative.
@@ -87,10 +134,18 @@ Proved, for any map and any patterns, of a run that doesn't panic:
 - **Rivals.** If any reading within the margin of the best gives a region another purpose, that's listed
   as a rival. Each one that's listed comes from a real reading, no farther behind the chosen one than
   it says.
+- **Saving.** `--save` writes the count that `--pid` would use, and the text that its regions come from.
+  Reading that back gives the same count, and hands the same text to the parser.
+- **Changes.** Before plus change equals now, for each category and the total, and a category is left
+  out just when nothing in it changed. The total change in use is that of the regions' resident plus
+  swapped memory, whatever their sizes and guesses, and the places' changes add up to it.
+- **Changed purposes.** The amount for two different purposes is all the overlap between old regions
+  that have the first and new regions that have the second, counted once.
 
-The proofs stop at the analysis and its totals. They show that the summary is written from the analysis
-of what was read, but not what its text says. What a map and a pattern mean is taken from
-[src/smaps_rules.stet](src/smaps_rules.stet) and [src/pattern_rules.stet](src/pattern_rules.stet).
+The proofs stop at the analysis, its totals and their changes. They show that one map's summary is
+written from the analysis of what was read, but not what its text says. What a map and a pattern mean
+is taken from [src/smaps_rules.stet](src/smaps_rules.stet) and
+[src/pattern_rules.stet](src/pattern_rules.stet).
 
 Only tested:
 - That a good map is accepted, on generated maps and real ones. Maps are also cut at each byte,
@@ -101,10 +156,16 @@ Only tested:
 - That the thread count changes only close calls, and is met when they can meet it. Both are compared
   with trying every reading of small maps, as are the rivals' exact points and order.
 - Printing. The rows, the thread check and the rivals are read back and compared with the analysis.
+- Which regions make a place, its purposes, the order of rows, and telling different runs apart. The
+  places and the runs are compared with slow models on generated maps.
+- That `--since` gives each map its own report and thread count, and subtracts the right way round. The
+  printed changes are read back and added up. Also that a saved map's report is the one from `--pid`,
+  and that a bad count on its first line is refused.
 - The built-in patterns, on shapes from real programs and on a live C program that knows the answers.
   Swapped memory, and the Size of an old kernel's stack, are tested only on maps that the tests wrote.
 
 Checked as it runs: no region has more memory in use than its size, and no sum overflows.
 
 A guess is still a guess. The kernel merges neighboring regions that are alike, and a merged region
-gets one purpose. A map of 65,530 regions, Linux's default limit, takes under a second.
+gets one purpose. A map of 65,530 regions, Linux's default limit, takes under a second, and so does
+comparing two.
