@@ -205,6 +205,11 @@ fn run(options: Options) -> List<u8> {
     options.patterns is none or (last read_patterns returned theirs and theirs == used)
   }
 
+  // No job gets around the warning in `analyze_map`.
+  claim before analysis.analyze(regions, _, _, _) {
+    regions.any(region => region.label == "[stack]") or Log.line called
+  }
+
   // For one map, the output is just its report.
   claim if succeeds and not options.print_patterns and not options.save and options.since is none {
     last describe returned text and result == text.bytes
