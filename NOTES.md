@@ -20,6 +20,9 @@ None.
 10. Every address whose purpose changed within a run is counted once under "Same addresses, another
     purpose".
 11. A map saved by `--save` gives the report that `--pid` would have given from that read.
+12. A CSV reader gets seven fields from every line of `--csv`, whatever a purpose is called.
+13. Those lines give the purposes, sources and numbers that the report's table gives for the same input
+    and options.
 
 ## Other rules
 - MAPPED is all of the address space, and RESERVED is what's neither resident nor swapped.
@@ -68,6 +71,18 @@ None.
 - A saved map's very first line may be `Threads:`, one or more spaces or tabs, and a count. It acts as
   `--threads` does, which overrides it. A count that `--threads` would refuse is damage, even if it's
   overridden. So is a `Threads:` line anywhere else, even after nothing but a blank line.
+
+### CSV
+- `--csv` prints a heading and then the table's rows in the report's order, with no total. Numbers are
+  plain digits, nothing is padded, and lines end in a newline alone. Standard output has nothing else.
+- To keep rules 5 and 6, a mismatch with the thread count and any close rivals go to standard error, in
+  the report's words, after any warnings. The exit code is still 0.
+- It's refused with `--save`, `--since`, `--regions` or `--print-patterns`. After any refusal, not even
+  the heading is printed.
+- A purpose is spelled as in the report: a control character, such as a tab or a carriage return,
+  becomes U+FFFD, and invisible direction marks are left out. So a row is always one line.
+- A purpose goes in double quotes, with its own doubled, if it has a comma or a double quote, or begins
+  with a byte-order mark. Nothing is added to one that a spreadsheet could take for a formula.
 
 ### Comparing
 - Each map is read as it would be alone. `--patterns` and `--margin` apply to both, and `--threads` and
