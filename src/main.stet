@@ -22,12 +22,15 @@ data Options {
   save: Bool,  // with --pid, print the thread count and the map, in place of a report
   since: cli.File?,  // show what changed since this saved map
   regions: Bool,  // list every region, with the evidence for its purpose
+  csv: Bool,  // print the table of purposes as comma-separated values, in place of a report
   margin: Margin = 10,  // show rivals that are at most N points behind
   patterns: cli.File?,  // use the patterns in this file, in place of the built-in ones
   print_patterns: Bool,  // print the built-in patterns, as a start for your own
 }
   where pid is none or (file is none and threads is none),
     "--pid can't be used with FILE or --threads",
+    not csv or not (save or since is not none or regions or print_patterns),
+    "--csv can't be used with --save, --since, --regions or --print-patterns",
     not save or pid is not none, "--save needs --pid",
     not save or (since is none and not regions), "--save can't be used with --since or --regions"
 
@@ -160,11 +163,20 @@ fn describe(options: Options, all_patterns: [Pattern]) -> Text {
     last analysis.analyze returned found and identical(found, shown)
   }
 
-  claim if succeeds {
+  claim if succeeds and not options.csv {
     last report.summary returned summary and result.ends_with(summary)
   }
 
+  // With --csv, the output is just the table of that analysis.
+  claim before report.as_csv(shown) {
+    last analysis.analyze returned found and identical(found, shown)
+  }
+
+  claim if succeeds and options.csv { last report.as_csv returned text and result == text }
+
   found = analyze_map(read_input(options), none, all_patterns, options.margin)
+  if options.csv { return report.as_csv(found) }
+
   full_report(found, all_patterns, options.regions)
 }
 

@@ -1,14 +1,39 @@
-// Writes the findings for a person to read.
+// Writes the findings for a person to read, or their table for a spreadsheet.
+import csv
 import unicode
 import ./analysis { Analysis }
 import ./memory { address_text }
 import ./patterns { Pattern }
 import ./threads
-import ./totals { Totals, Usage }
+import ./totals { Category, Totals, Usage }
 
 pub fn summary(found: Analysis) -> Text {
   sums = totals.add_up(found.entries)
   [usage_section(sums), thread_section(found.thread_check), rival_section(found)].join("\n")
+}
+
+// The summary's table of purposes, without its total, as comma-separated values.
+pub fn as_csv(found: Analysis) -> Text {
+  var rows: List<List<Text>> = [
+    ["purpose", "source", "regions", "mapped_kib", "reserved_kib", "resident_kib", "swapped_kib"],
+  ]
+  for entry in heaviest_first(totals.add_up(found.entries)) {
+    names: List<Text> = [as_shown(entry.key.title()), entry.key.source()]
+    rows.push(names + columns(entry.value).map(number => "{number}"))
+  }
+
+  csv_text(rows)
+}
+
+// Spells a name as the report's tables do, which replace or drop what's unsafe to print.
+fn as_shown(name: Str) -> Text { unicode.format_table([[name]], []).trim_suffix("\n") }
+
+// A writer `for_people` would change a purpose that looks like a formula.
+fn csv_text(rows: [List<Text>]) -> Text {
+  var writer = csv.Writer.for_programs(',', line_ending: :lf)
+  for cells in rows { writer.write_row(cells) }
+
+  writer.take_text()
 }
 
 // Lists every region, with the evidence for its purpose.
@@ -51,7 +76,7 @@ fn evidence(found: Analysis, at: Size, all_patterns: [Pattern]) -> Text {
 
 fn usage_section(sums: Totals) -> Text {
   var rows: List<List<Text>> = [heading(["PURPOSE", "SOURCE"])]
-  for entry in sums.by_category.entry_list().sorted_by(entry => weight_order(entry.value)) {
+  for entry in heaviest_first(sums) {
     rows.push(row([entry.key.title(), entry.key.source()], entry.value))
   }
 
@@ -110,6 +135,10 @@ fn rival_section(found: Analysis) -> Text {
   }
 
   "Close rivals, and how many points their shapes score behind:\n" + usage_table(rows)
+}
+
+fn heaviest_first(sums: Totals) -> List<MapEntry<Category, Usage>> {
+  sums.by_category.entry_list().sorted_by(entry => weight_order(entry.value))
 }
 
 // Sorts what uses the most memory first, and then what maps the most.

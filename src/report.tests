@@ -134,3 +134,74 @@ test "the listing gives each region its purpose and its rivals" {
     }
   }
 }
+
+// What a CSV reader finds after the heading. Each row has to be on one line.
+fn csv_rows(found: Analysis) -> List<List<Text>> {
+  text = as_csv(found)
+  rows = csv.rows(text, ',')
+  expect rows.all(fields => fields.size == 7)
+  expect text.count("\n") == rows.size and text.ends_with("\n") and not text.has('\r')
+  copy rows[1..]
+}
+
+// The summary's rows, between its heading and its total. A purpose may have runs of spaces, so it's
+// whatever comes before the last six words.
+fn table_rows(found: Analysis) -> List<List<Text>> {
+  text = summary(found)
+  lines = text.cut_text("\n\n").0.lines()
+  lines[1..lines.size - 1].map(line => {
+    var rest = line, fields = List<Text>()
+    for _ in 0..6 {
+      (before, word) = rest.cut_last(' ')
+      fields.insert(0, (word else panic("a row has seven cells")).replace(",", ""))
+      rest = before.trim_end()
+    }
+
+    fields.insert(0, rest)
+    fields
+  })
+}
+
+test "the CSV has the summary's rows, in the same order" {
+  for seed in 0..200 {
+    found = random_analysis(seed)
+    expect csv_rows(found) == table_rows(found)
+  }
+}
+
+// Every row is the same size, so their order depends on how ties are broken.
+fn analysis_of_names(names: [Text]) -> Analysis {
+  var regions = sketch("gap 4" + ", rw-p 4".repeat(names.size))
+  for at, name in names { regions[at].label = "[anon:{name}]" }
+
+  analysis.analyze(regions, [], none, 0)
+}
+
+test "the CSV has the summary's rows, whatever the purposes are called" (names: List<Text>) {
+  found = analysis_of_names(names)
+  expect csv_rows(found) == table_rows(found)
+}
+
+test "no pair of awkward characters breaks a line of CSV, or is spelled otherwise there" {
+  awkward: List<Text> = [
+    ",",
+    "\"",
+    " ",
+    "\r",
+    "\n",
+    "\t",
+    "\\",
+    "\u{0}",
+    "\u{1b}",
+    "\u{85}",
+    "é",
+    "\u{61c}",
+    "\u{200e}",
+    "\u{2028}",
+    "\u{202e}",
+    "\u{feff}",
+  ]
+  found = analysis_of_names(awkward.flat_map(first => awkward.map(second => first + second)))
+  expect csv_rows(found).size == awkward.size * awkward.size
+  expect csv_rows(found) == table_rows(found)
+}
