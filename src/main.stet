@@ -175,7 +175,12 @@ fn describe(options: Options, all_patterns: [Pattern]) -> Text {
   claim if succeeds and options.csv { last report.as_csv returned text and result == text }
 
   found = analyze_map(read_input(options), none, all_patterns, options.margin)
-  if options.csv { return report.as_csv(found) }
+  if options.csv {
+    // The table has no room for these, and the user still has to be told.
+    for caution in report.cautions(found) { io.print_error("anonmap: {caution.trim_end()}") }
+
+    return report.as_csv(found)
+  }
 
   full_report(found, all_patterns, options.regions)
 }

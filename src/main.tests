@@ -785,3 +785,22 @@ test "--csv refuses and warns as the report does, with no heading after a refusa
     }
   })
 }
+
+test "--csv tells of a mismatch and of close rivals on standard error" with scenarios {
+  input = smaps_text("---p 4, rw-p 300 rss=8, gap 4, rw-p 132 rss=12 label=[stack]")
+  rows = "main stack,kernel,1,132,120,12,0\nthread stacks,guess,2,304,296,8,0\n"
+  told = """
+    anonmap: Threads: 3. Stacks: 2 (1 labeled, 1 guessed). MISMATCH: 1 stack too few.
+    A stack may be inside a pool or a buffer, as Go's are, or have a shape that no pattern has.
+    The thread count settled close calls: shapes alone would guess 0.
+    anonmap: Close rivals, and how many points their shapes score behind:
+    READ AS        COULD BE       REGIONS  MAPPED  RESERVED  RESIDENT  SWAPPED  BEHIND
+    thread stacks  large buffers        1     300       292         8        0       0
+    thread stacks  unknown              1       4         4         0        0       0
+
+    """
+  with_tool(() => {
+    expect run_command("--csv --threads 3", input: input)
+      == CommandResult { stdout: csv_heading + rows, stderr: told }
+  })
+}

@@ -36,6 +36,18 @@ fn csv_text(rows: [List<Text>]) -> Text {
   writer.take_text()
 }
 
+// The parts of the summary that cast doubt on its table: a mismatch, and close rivals.
+pub fn cautions(found: Analysis) -> List<Text> {
+  var sections = List<Text>()
+  if found.thread_check.verdict() is :missing(_) | :extra(_) {
+    sections.push(thread_section(found.thread_check))
+  }
+
+  if found.rivals.any(rivals => not rivals.is_empty()) { sections.push(rival_section(found)) }
+
+  sections
+}
+
 // Lists every region, with the evidence for its purpose.
 pub fn listing(found: Analysis, all_patterns: [Pattern]) -> Text {
   var rows: List<List<Text>> = [

@@ -205,3 +205,14 @@ test "no pair of awkward characters breaks a line of CSV, or is spelled otherwis
   expect csv_rows(found).size == awkward.size * awkward.size
   expect csv_rows(found) == table_rows(found)
 }
+
+test "the cautions are just the summary's mismatch and its close rivals" {
+  for seed in 0..200 {
+    found = random_analysis(seed)
+    text = summary(found)
+    expected = text.split_text("\n\n")
+      .filter(section => section.contains("MISMATCH") or section.starts_with("Close rivals"))
+    expect cautions(found).map(section => "{section.trim_end()}")
+      == expected.map(section => "{section.trim_end()}")
+  }
+}
