@@ -14,10 +14,18 @@ pub fn summary(found: Analysis) -> Text {
 
 // The summary's table of purposes, without its total, as comma-separated values.
 pub fn as_csv(found: Analysis) -> Text {
+  // Whatever a purpose is called, a CSV reader accepts the text, and gets seven fields in each row.
+  claim csv.rows(result, ',') succeeds
+  claim if csv.rows(result, ',') returns lines {
+    every fields in lines { fields.size == 7 }
+  }
+
   var rows: List<List<Text>> = [
     ["purpose", "source", "regions", "mapped_kib", "reserved_kib", "resident_kib", "swapped_kib"],
   ]
   for entry in heaviest_first(totals.add_up(found.entries)) {
+    invariant every cells in rows { cells.size == 7 }
+
     names: List<Text> = [as_shown(entry.key.title()), entry.key.source()]
     rows.push(names + columns(entry.value).map(number => "{number}"))
   }
@@ -28,11 +36,25 @@ pub fn as_csv(found: Analysis) -> Text {
 // Spells a name as the report's tables do, which replace or drop what's unsafe to print.
 fn as_shown(name: Str) -> Text { unicode.format_table([[name]], []).trim_suffix("\n") }
 
-// A writer `for_people` would change a purpose that looks like a formula.
 fn csv_text(rows: [List<Text>]) -> Text {
-  var writer = csv.Writer.for_programs(',', line_ending: :lf)
-  for cells in rows { writer.write_row(cells) }
+  proved require csv.has_valid_row_sizes(rows)
 
+  // A reader gets back just these cells.
+  claim csv.rows(result, ',') succeeds
+  claim csv.rows(result, ',') == rows
+
+  // A writer `for_people` would change a purpose that looks like a formula.
+  var writer = csv.Writer.for_programs(',', line_ending: :lf)
+  for at, cells in rows {
+    invariant not writer.escapes_formulas() and writer.separator_byte() == ','
+    invariant csv.is_written_table(writer.pending_text(), rows[..at], ',', false)
+
+    spec before = writer.pending_text()
+    writer.write_row(cells)
+    proof csv.written_table_grows(writer.pending_text(), before, rows, at, writer)
+  }
+
+  proof csv.written_table_reads_back(writer.pending_text(), rows, ',', false)
   writer.take_text()
 }
 
