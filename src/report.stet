@@ -47,6 +47,8 @@ fn csv_text(rows: [List<Text>]) -> Text {
   var writer = csv.Writer.for_programs(',', line_ending: :lf)
   for at, cells in rows {
     invariant not writer.escapes_formulas() and writer.separator_byte() == ','
+
+    // The rows that have been written so far read back.
     invariant csv.is_written_table(writer.pending_text(), rows[..at], ',', false)
 
     spec before = writer.pending_text()
