@@ -8,6 +8,7 @@ Build it with `stet build -o tmp/anonmap`, and put that file on your PATH. Here 
 
     anonmap --pid $$                  # a running process
     anonmap --pid $$ --regions        # every region too, with the evidence for its purpose
+    anonmap --pid $$ --csv            # just the table, for a spreadsheet
 
     anonmap --pid $$ --save > saved   # its thread count and its map, to read later or elsewhere
     anonmap saved
@@ -93,6 +94,31 @@ purposes are compared. **That's the only check.** Maps of different runs, or of 
 compared by address if their stacks overlap, as they do after a fork or with address randomization
 off, or if either lacks a `[stack]`.
 
+## Charting in a spreadsheet
+
+`--csv` prints the report's table of purposes as comma-separated values, with no total. This is a shell:
+
+    $ anonmap --pid $$ --csv
+    purpose,source,regions,mapped_kib,reserved_kib,resident_kib,swapped_kib
+    mapped files,kernel,33,3948,776,3172,0
+    large buffers,guess,1,516,0,516,0
+    main heap,kernel,1,500,40,460,0
+    static data,guess,2,96,28,68,0
+    main stack,kernel,1,132,112,20,0
+    unknown,-,2,20,4,16,0
+    kernel objects,kernel,4,36,28,8,0
+
+To chart a program over days, keep a file from each:
+
+    anonmap --pid 4596 --csv > "$(date +%F).csv"
+
+- It works with a file, standard input or `--pid`, and with any option but `--save`, `--since`,
+  `--regions` and `--print-patterns`.
+- Standard output has only these lines. Warnings, a mismatch with the thread count and close rivals go
+  to standard error, and the exit code is still 0.
+- A purpose that has a comma or a double quote is quoted, as in `"frames, 12"" wafer"`.
+- A purpose can have a row for each source, as labeled and guessed thread stacks do.
+
 ## Your own patterns
 
     anonmap --print-patterns > my.patterns
@@ -141,10 +167,12 @@ Proved, for any map and any patterns, of a run that doesn't panic:
   swapped memory, whatever their sizes and guesses, and the places' changes add up to it.
 - **Changed purposes.** The amount for two different purposes is all the overlap between old regions
   that have the first and new regions that have the second, counted once.
+- **CSV.** Stet's CSV reader accepts what `--csv` prints, and gets seven fields in each row, whatever a
+  purpose is called.
 
-The proofs stop at the analysis, its totals and their changes. They show that one map's summary is
-written from the analysis of what was read, but not what its text says. What a map and a pattern mean
-is taken from [src/smaps_rules.stet](src/smaps_rules.stet) and
+Otherwise, the proofs stop at the analysis, its totals and their changes. They show that one map's
+summary or CSV is written from the analysis of what was read, but not what its text says. What a map
+and a pattern mean is taken from [src/smaps_rules.stet](src/smaps_rules.stet) and
 [src/pattern_rules.stet](src/pattern_rules.stet).
 
 Only tested:
@@ -156,6 +184,8 @@ Only tested:
 - That the thread count changes only close calls, and is met when they can meet it. Both are compared
   with trying every reading of small maps, as are the rivals' exact points and order.
 - Printing. The rows, the thread check and the rivals are read back and compared with the analysis.
+- That the CSV has the report's purposes, sources and numbers, in its order and one row to a line, and
+  that a mismatch and rivals go to standard error. Both are compared with the printed report.
 - Which regions make a place, its purposes, the order of rows, and telling different runs apart. The
   places and the runs are compared with slow models on generated maps.
 - That `--since` gives each map its own report and thread count, and subtracts the right way round. The
