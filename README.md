@@ -135,66 +135,66 @@ The top of the printed file, [src/builtin.patterns](src/builtin.patterns), descr
 
 ## What's proved, and what's only tested
 
-Proved, for any map and any patterns, of a run that doesn't panic:
-- **Reading the map.** If a map is accepted, it gives one region for each in its text, with that one's
-  addresses, permissions, label, flags and amounts, and no two overlap. Swap is cut down to the room
-  that resident memory leaves.
-- **Damage.** A map isn't accepted if a line that's read is repeated, if an amount isn't in kB, if Rss or
-  Swap is missing, if only some regions have Size, VmFlags or a hugetlb line, if a Size disagrees with
-  its addresses by more than a stack's guard page, if a `Threads:` line isn't its first, or if its last
-  line ends in neither a newline nor "kB". A mistake that's found in a pattern file refuses the whole
-  file. After a refusal, there's no report, and the exit code is 2. A map with no `[stack]` gets a
-  warning before any report.
-- **Categories.** Each region is in exactly one. A category's mapped, resident and swapped amounts are
-  the sums of its regions', and the categories' mapped amounts add up to the whole map. What's reserved
-  is the rest of what's mapped, and is never negative.
-- **Labels.** A labeled region's category comes from its label, whatever is guessed, and no match
-  includes one.
-- **Matching.** The matches that are found are just those that the patterns call for, with their points
-  and stacks.
-- **The reading.** Every region's guess comes from one reading, whose matches share no region. No
-  reading scores more than the one by shape, which is replaced only by one that's nearer to the thread
-  count.
-- **The thread check.** It counts the labeled stacks, once for each label, and those of that same
-  reading. The verdict is "agree", "too few" or "too many" just when that's so, and by the right number.
-- **Rivals.** If any reading within the margin of the best gives a region another purpose, that's listed
-  as a rival. Each one that's listed comes from a real reading, no farther behind the chosen one than
-  it says.
-- **Saving.** `--save` writes the count that `--pid` would use, and the text that its regions come from.
-  Reading that back gives the same count, and hands the same text to the parser.
-- **Changes.** Before plus change equals now, for each category and the total, and a category is left
-  out just when nothing in it changed. The total change in use is that of the regions' resident plus
-  swapped memory, whatever their sizes and guesses, and the places' changes add up to it.
-- **Changed purposes.** The amount for two different purposes is all the overlap between old regions
-  that have the first and new regions that have the second, counted once.
-- **CSV.** Stet's CSV reader accepts what `--csv` prints, and gets seven fields in each row, whatever a
-  purpose is called.
+These rules are proved for any map and any patterns, unless the program crashes. They're about what it
+works out. **That it prints those answers correctly is only tested.**
 
-Otherwise, the proofs stop at the analysis, its totals and their changes. They show that one map's
-summary or CSV is written from the analysis of what was read, but not what its text says. What a map
-and a pattern mean is taken from [src/smaps_rules.stet](src/smaps_rules.stet) and
+- **Reading the map.** An accepted map's regions are just those in its text, with the same addresses,
+  permissions, labels, flags and amounts, and no two overlap. Swap is cut down if it wouldn't fit beside
+  the region's resident memory.
+- **Damage.** A refusal gives no report, and exit code 2. One mistake that's found in a pattern file
+  refuses all of it. A map with no `[stack]` gets a warning. A map is refused if:
+  - a region lacks Rss or Swap, or only some regions have Size, VmFlags or a hugetlb line
+  - a region has one of those lines twice, or one of their amounts isn't a number of kB
+  - a Size disagrees with its addresses by more than a stack's guard page
+  - a `Threads:` line comes after the first line
+  - the last line ends in neither a newline nor "kB"
+- **Totals.** Each region counts in exactly one row. A row's mapped, resident and swapped amounts are
+  the sums of its regions', and the rows' mapped amounts add up to the whole map. What's reserved is the
+  rest of what's mapped, and is never negative.
+- **Labels.** A region that the kernel labels gets its purpose from that label, and no match includes it.
+- **Matching.** Every run of unlabeled regions that fits a pattern is found, with the right points and
+  stacks, and no other run is.
+- **The reading.** The guesses all come from one reading: a set of matches that share no region. It has
+  the highest score, or else it's nearer to the thread count than the top-scoring one that it replaced.
+- **The thread check.** It counts the guessed stacks, and the labeled ones once for each label. It finds
+  that they agree, or are too few or too many, just when that's so, and by the right number.
+- **Rivals.** If a reading within the margin of the highest score gives a region another purpose, that's
+  found as a rival. Each rival comes from a real reading, no farther behind the chosen one than it says.
+- **Saving.** `--save` takes the thread count and the map from one read, and reading them back gives the
+  same count and the same map.
+- **Changes.** Before plus change equals now, for each row and the total, and a row is left out just
+  when nothing in it changed. The total change in use depends only on resident plus swapped memory, and
+  the places' changes add up to it.
+- **Changed purposes.** When addresses are compared, each one whose purpose changed is counted once,
+  under its old and new purposes.
+- **CSV.** The text that's made for `--csv` is valid for Stet's CSV reader, with seven fields in each
+  row, whatever a purpose is called.
+
+The proofs take what a map and a pattern mean from [src/smaps_rules.stet](src/smaps_rules.stet) and
 [src/pattern_rules.stet](src/pattern_rules.stet).
 
 Only tested:
-- That a good map is accepted, on generated maps and real ones. Maps are also cut at each byte,
-  and have each line lost or doubled.
-- That a map is refused if an amount is too large for its region, or if it has lost its first line.
-- Turning a pattern file's text into patterns and finding its mistakes, which kind a label is, and
-  reading /proc, including from a real process that calls exec meanwhile.
-- That the thread count changes only close calls, and is met when they can meet it. Both are compared
-  with trying every reading of small maps, as are the rivals' exact points and order.
-- Printing. The rows, the thread check and the rivals are read back and compared with the analysis.
-- That the CSV has the report's purposes, sources and numbers, in its order and one row to a line, and
-  that a mismatch and rivals go to standard error. Both are compared with the printed report.
-- Which regions make a place, its purposes, the order of rows, and telling different runs apart. The
-  places and the runs are compared with slow models on generated maps.
-- That `--since` gives each map its own report and thread count, and subtracts the right way round. The
-  printed changes are read back and added up. Also that a saved map's report is the one from `--pid`,
-  and that a bad count on its first line is refused.
-- The built-in patterns, on shapes from real programs and on a live C program that knows the answers.
+- **Printing.** The report, the changes and the CSV are read back and checked. That includes that the CSV
+  has the report's rows in its order, one to a line, and that a mismatch and rivals go to standard error.
+- **Other damage.** A good map is accepted. One is refused if an amount is too large for its region, if
+  a region has lost its first line, or if its thread count is bad. Maps are also cut at each byte, and
+  have each line lost or doubled.
+- **Other input.** Reading a pattern file and finding its mistakes, telling which purpose a label means,
+  and reading /proc, even while the process calls exec.
+- **Close calls.** The thread count changes only close calls, and is met when they can meet it. That, and
+  the rivals' exact points and order, are compared with trying every reading of small maps.
+- **The two maps of `--since`.** A damaged older map stops the comparison, each map gets its own report
+  and thread count, and they're subtracted the right way round. Also which regions make a place, its
+  purposes, the order of rows, and telling different runs apart.
+- **A saved map's report** is the one that `--pid` would have given.
+- **The built-in patterns,** on shapes from real programs and on a live C program that knows the answers.
   Swapped memory, and the Size of an old kernel's stack, are tested only on maps that the tests wrote.
 
 Checked as it runs: no region has more memory in use than its size, and no sum overflows.
+
+No proof says that a map is a true picture of its process. A running process isn't paused, so memory
+that moves while it's read can be missed or counted twice. A saved map that has lost whole regions is
+accepted, with a warning only if `[stack]` was among them.
 
 A guess is still a guess. The kernel merges neighboring regions that are alike, and a merged region
 gets one purpose. A map of 65,530 regions, Linux's default limit, takes under a second, and so does
