@@ -1,6 +1,8 @@
 // These tests run the real main on a simulated machine.
+import system { FakeDisk, FakeLog }
 import server/scenarios { CommandResult, run_command, start_command, write_file }
-import ./sketch { smaps_text }
+import ./fake_process { FakeProcess }
+import ./sketch { sketch, smaps_text }
 
 const tiny_map = "00001000-00009000 rw-p 00000000 00:00 0\nRss: 4 kB\nSwap: 8 kB\n"
 
@@ -234,6 +236,43 @@ test "--pid says why a process can't be read" with scenarios {
     expect run_command("--pid 3")
       == refused("process 3: smaps: line 4: this line has no end: the map is cut short")
   })
+}
+
+// What a look at a process can find, as its buffer moves past a small region or is resized.
+table Sight | map: Str {
+  below     | "rw-p 256 rss=256, gap 4, r--p 4"
+  above     | "gap 260, r--p 4, gap 4, rw-p 256 rss=256"
+  missed    | "gap 260, r--p 4"
+  twice     | "rw-p 256 rss=256, gap 4, r--p 4, gap 4, rw-p 256 rss=256"
+  shorter   | "rw-p 252 rss=252, gap 8, r--p 4"
+  later     | "gap 4, rw-p 252 rss=252, gap 4, r--p 4"
+}
+
+data Try { first: Sight, second: Sight, starts_thread: Bool }
+type Tries = List<Try> where 1 <= it.size <= 12
+
+const may_have_moved = "anonmap: the regions didn't hold still as they were read, so memory may be missed or counted twice"
+
+// The process exits after these tries.
+test "a process's map is one that two looks agreed on, or else the user is warned" (tries: Tries)
+    with Fs, Disk, FileInfo, FileControl = FakeDisk.new(), Log = FakeLog {} {
+  Fs.files["/proc/7/smaps"] = tiny_map.bytes
+  process = FakeProcess {
+    maps: tries.flat_map(each => ["{each.first.map}", "{each.second.map}"]),
+    thread_counts: tries.flat_map(each => [2, 2 + Int(each.starts_thread)]),
+  }
+
+  seen = with Fs = take process { read_process(7) }
+  made = tries.first_items(10)
+  still = made.filter(each => each.first == each.second)
+  expect Log.lines.has(may_have_moved) == still.is_empty()
+
+  // Among those, it's one whose thread count held still too, if there is one.
+  usable = if still.is_empty() { copy made } else { still }
+  expect seen.is_steady == usable.any(each => not each.starts_thread)
+  expect usable.any(
+    each => sketch(each.first.map) == seen.regions and each.starts_thread != seen.is_steady
+  )
 }
 
 test "--save prints the count and the map, which give the report that --pid does" with scenarios {

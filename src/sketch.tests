@@ -46,6 +46,11 @@ fn region_from(words: [Str], start: Int, size: Int) -> Region {
 // Writes the sketch as the kernel would.
 pub fn smaps_text(text: Str) -> Text { write(sketch(text)) }
 
+// Writes the plain map, which has just the first line of each region.
+pub fn maps_text(text: Str) -> Text {
+  sketch(text).map(region => "{write([region]).cut('\n').0}\n").join("")
+}
+
 pub fn write(regions: [Region]) -> Text {
   var output = ""
   for region in regions {
