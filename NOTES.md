@@ -23,6 +23,7 @@ None.
 12. A CSV reader gets seven fields from every line of `--csv`, whatever a purpose is called.
 13. Those lines give the purposes, sources and numbers that the report's table gives for the same input
     and options.
+14. If a process's regions kept moving as it was read, I'm warned.
 
 ## Other rules
 - MAPPED is all of the address space, and RESERVED is what's neither resident nor swapped.
@@ -52,8 +53,11 @@ None.
 - `--patterns` replaces all of the built-in patterns, even if the file has none. A pattern file that's
   cut short is only refused if what's left isn't valid.
 - A running process isn't paused. It's read up to 10 times, until its regions don't overlap, their
-  sizes agree, it doesn't call exec meanwhile and its thread count holds still. If only the count keeps
-  moving, the report comes with a warning. After an exec, it's given 0.1 s to load the new program.
+  sizes agree, it doesn't call exec meanwhile, its thread count holds still, and a second look finds
+  regions at just the same addresses. After an exec, it's given 0.1 s to load the new program.
+- If no read passes all of that, or the process exits first, the best whole read is used, with a warning
+  for each doubt. That's one whose regions held still, then one whose count did, and then the latest.
+  With no whole read, as when regions overlap in all ten, the process is refused, by rules 1 and 7.
 - A saved map is refused if its regions overlap, or one lacks Rss or Swap. Of the other lines that are
   read (Size, VmFlags and the two for hugetlb), every region has to have the same ones. None of these
   may come twice in a region.

@@ -55,6 +55,15 @@ This is an idle Java program, with some rows left out. Amounts are in KiB.
   A negative number means that the shapes favor the rival, and the thread count outweighed them. A
   region with two rivals is in two of these rows.
 
+## Where it can mislead
+
+- **Memory that moves.** A running process isn't paused, so a read is only trusted if a second look, at
+  `/proc/PID/maps`, finds regions at just the same addresses. After ten tries, the report comes with a
+  warning that memory may be missed or counted twice. Only addresses are compared, so pages can still
+  come and go. A buffer that moves back and forth faster than one look takes can fool both in the same
+  way, with no warning. `--save` warns as it saves, but the file doesn't keep the warning, and a map
+  that `cat` saved had no second look.
+
 ## Hunting a leak
 
 Save a map once the program has warmed up, let it work for a while, and compare:
@@ -148,6 +157,8 @@ works out. **That it prints those answers correctly is only tested.**
   - a Size disagrees with its addresses by more than a stack's guard page
   - a `Threads:` line comes after the first line
   - the last line ends in neither a newline nor "kB"
+- **Warnings.** A process's map comes with a warning unless it was compared with a second look and
+  passed. Taking that look, and comparing their addresses, are only tested.
 - **Totals.** Each region counts in exactly one row. A row's mapped, resident and swapped amounts are
   the sums of its regions', and the rows' mapped amounts add up to the whole map. What's reserved is the
   rest of what's mapped, and is never negative.
@@ -180,7 +191,7 @@ Only tested:
   a region has lost its first line, or if its thread count is bad. Maps are also cut at each byte, and
   have each line lost or doubled.
 - **Other input.** Reading a pattern file and finding its mistakes, telling which purpose a label means,
-  and reading /proc, even while the process calls exec.
+  and reading /proc, even while the process calls exec or moves memory.
 - **Close calls.** The thread count changes only close calls, and is met when they can meet it. That, and
   the rivals' exact points and order, are compared with trying every reading of small maps.
 - **The two maps of `--since`.** A damaged older map stops the comparison, each map gets its own report
@@ -192,8 +203,7 @@ Only tested:
 
 Checked as it runs: no region has more memory in use than its size, and no sum overflows.
 
-No proof says that a map is a true picture of its process. A running process isn't paused, so memory
-that moves while it's read can be missed or counted twice. A saved map that has lost whole regions is
+No proof says that a map is a true picture of its process. A saved map that has lost whole regions is
 accepted, with a warning only if `[stack]` was among them.
 
 A guess is still a guess. The kernel merges neighboring regions that are alike, and a merged region

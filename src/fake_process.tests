@@ -2,7 +2,7 @@
 import system { At, Fs }
 import ./sketch { smaps_text }
 
-// Each read takes the next item of its list, and once those run out, the process has exited. The
+// Each read takes the next item of its list, and once the maps run out, the process has exited. The
 // maps are sketches, and serve for both the detailed map and the plain one.
 pub type FakeProcess { pub maps: List<Text>, pub thread_counts: List<Int> }
 
@@ -20,7 +20,7 @@ pub FakeProcess is Fs {
 
   fn read(edit self, at: At, _max_bytes: Int) -> Fs.read {
     :path(path) = at else panic("expected a path")
-    if @maps.is_empty() or @thread_counts.is_empty() { return :failed(:missing) }
+    if @maps.is_empty() { return :failed(:missing) }
 
     name = "{path}"
     text = if name.contains("/status") {
@@ -28,7 +28,7 @@ pub FakeProcess is Fs {
     } else if name.contains("/smaps") {
       smaps_text(@maps.remove(0))
     } else {
-      sketch.maps_text(@maps.remove(0))
+      sketch.as_plain_map(smaps_text(@maps.remove(0)))
     }
 
     :ok(text.into_bytes())

@@ -17,7 +17,8 @@ pub data Snapshot {
   text: List<u8>,  // The map as the kernel wrote it.
   regions: List<Region>,
   thread_count: threads.Count,
-  is_steady: Bool,  // The thread count was the same before and after the map was read.
+  is_steady: Bool,   // The thread count was the same before and after the map was read.
+  held_still: Bool,  // A second look found regions at just the same addresses.
 }
 
 pub type Failure = no_process | denied | no_memory | kept_changing | unreadable(Text)
@@ -30,15 +31,26 @@ pub fn snapshot(pid: Pid) -> Snapshot {
 
   claim if succeeds { memory.is_in_order(result.regions) }
 
-  var latest: Snapshot? = none
-  for _ in 0..max_attempts {
-    attempt = read_once(pid) else continue
-    if attempt.is_steady { return attempt }
-    latest = attempt
+  // They only count as having held still if the plain map had their addresses.
+  claim if succeeds and result.held_still {
+    any has_same_addresses(_, compared) returned true { compared == result.regions }
   }
 
-  latest else fail Failure.kept_changing
+  var best: Snapshot? = none
+  for _ in 0..max_attempts {
+    // A process that exits after a whole read still gets its report.
+    outcome = read_once(pid) catch failure { return best else fail failure }
+    attempt = outcome else continue
+    if attempt.held_still and attempt.is_steady { return attempt }
+    if best is some(earlier) and earlier.trust() > attempt.trust() { continue }
+    best = attempt
+  }
+
+  best else fail Failure.kept_changing
 }
+
+// Regions that moved can spoil the amounts, which matter more than the thread count.
+fn Snapshot.trust(self) -> (Bool, Bool) { (@held_still, @is_steady) }
 
 // Returns none if the process called exec during the read, or if regions overlap or a Size is off,
 // as when they're resized.
@@ -49,13 +61,16 @@ fn read_once(pid: Pid) -> Snapshot? {
   text = read_file(path)
   thread_count = read_thread_count(pid)
 
-  // If the process exits or execs, its map just ends early. But an open map stays tied to the
-  // address space that it was opened on, and reads as empty once that's gone.
-  first_byte = opened_before.read_exact(0, 1) catch e { fail failure_from(e) }
-  if first_byte is none {
+  // If the process exits or execs, its map just ends early.
+  was_cut = is_gone(opened_before) catch e { fail failure_from(e) }
+  if was_cut {
     _ = tasks.sleep(time_for_exec)
     return none
   }
+
+  // The plain map takes a tenth of the time, so a move that spoiled the first look is far less
+  // likely to spoil this one in the same way. If it can't be had, the first is just unconfirmed.
+  second_look = io.read("/proc/{pid}/maps") catch _ { [] }
 
   regions = smaps.parse(text) catch e {
     if e.problem is :out_of_order | :wrong_size { return none }
@@ -64,7 +79,24 @@ fn read_once(pid: Pid) -> Snapshot? {
 
   if regions.is_empty() { return none }
 
-  Snapshot { text, regions, thread_count, is_steady: thread_count == count_before }
+  // An exec may be why the looks differ, and then the next read has to wait for it too.
+  held_still = has_same_addresses(second_look, regions)
+  if not held_still and (is_gone(opened_before) catch _ { true }) { _ = tasks.sleep(time_for_exec) }
+
+  Snapshot { text, regions, thread_count, is_steady: thread_count == count_before, held_still }
+}
+
+// An open map stays tied to the address space that it was opened on, and reads as empty once that's
+// gone.
+fn is_gone(map: io.File) -> Bool { map.read_exact(0, 1) is none }
+
+fn has_same_addresses(plain_map: [u8], regions: [Region]) -> Bool {
+  lines = plain_map.trim().split('\n').list()
+  lines.size == regions.size and every at, region in regions {
+    smaps.parse_heading(lines[at]) is some(again)
+      and again.start == region.start
+      and again.end == region.end
+  }
 }
 
 fn read_thread_count(pid: Pid) -> threads.Count {

@@ -10,10 +10,16 @@ fn good_map() -> Text { smaps_text("rw-p 8 rss=4") }
 // The second region has grown over the first.
 fn torn_map() -> Text { smaps_text("rw-p 4") + good_map() }
 
-// Sets the three files that one attempt will read. The map also has to be there to open.
-fn next_attempt(before: Str, map: Str, after: Str) {
+// Sets the three files that an attempt reads first. The map also has to be there to open.
+fn next_read(before: Str, map: Str, after: Str) {
   Fs.files["/proc/7/smaps"] = good_map().bytes
   for text in [before, map, after] { Fs.read.answer_next(:ok(copy text.bytes)) }
+}
+
+// Sets those, and a second look that agrees.
+fn next_attempt(before: Str, map: Str, after: Str) {
+  next_read(before, map, after)
+  Fs.read.answer_next(:ok(sketch.as_plain_map(map).into_bytes()))
 }
 
 test "reads again if the map was torn or the threads changed" {
@@ -52,7 +58,7 @@ test "never uses a torn map" {
 }
 
 test "never uses the map of a process that exited while it was read" {
-  next_attempt(status(2), good_map(), "Name:\tlaser\nState:\tZ (zombie)\nThreads:\t1\n")
+  next_read(status(2), good_map(), "Name:\tlaser\nState:\tZ (zombie)\nThreads:\t1\n")
   expect snapshot(7) fails :no_memory
 }
 
@@ -88,7 +94,12 @@ test "whatever befalls the earlier reads, the map that's used is a whole one" (t
       :replaced => map_of(turn.regions_read)
     }
 
-    next_attempt(status(2), map, status(2))
+    if turn.fate is :replaced {
+      next_read(status(2), map, status(2))
+    } else {
+      next_attempt(status(2), map, status(2))
+    }
+
     Disk.read_at.answer_next(:ok(if turn.fate is :replaced { 0 } else { 1 }))
   }
 
@@ -96,9 +107,32 @@ test "whatever befalls the earlier reads, the map that's used is a whole one" (t
 }
 
 test "after an exec, the new program is given time to load" {
-  for _ in 0..2 { next_attempt(status(2), good_map(), status(2)) }
+  next_read(status(2), good_map(), status(2))
+  next_attempt(status(2), good_map(), status(2))
   Disk.read_at.answer_next(:ok(0))
   started = Clock.monotonic()
   expect snapshot(7).regions.size == 1
   expect Clock.monotonic() - started >= 100ms
+}
+
+test "it's given that time too if the exec came during the second look" {
+  next_read(status(2), map_of(3), status(2))
+  Fs.read.answer_next(:ok([]))
+  next_attempt(status(2), good_map(), status(2))
+  for size in [1, 0] { Disk.read_at.answer_next(:ok(size)) }
+  started = Clock.monotonic()
+  expect snapshot(7).regions.size == 1
+  expect Clock.monotonic() - started >= 100ms
+}
+
+test "only addresses have to hold still" {
+  next_read(status(2), good_map(), status(2))
+  Fs.read.answer_next(:ok(sketch.as_plain_map(smaps_text("r--p 8 label=[heap]")).into_bytes()))
+  expect snapshot(7).held_still
+}
+
+test "a process that exits before the second look isn't refused" {
+  next_read(status(2), good_map(), status(2))
+  found = snapshot(7)
+  expect (found.regions.size, found.held_still) == (1, false)
 }

@@ -39,6 +39,24 @@ Options is cli.Cli { file as "FILE", pid as "-p --pid" }
 // Why the input can't be used, in words for the user.
 data Refusal { message: Text }
 
+// Why a report may mislead.
+type Warning = regions_moved | threads_changed | no_main_stack
+
+// Only an earlier map needs a name.
+fn warn(warning: Warning, name: Str? = none) {
+  claim Log.line called
+
+  prefix = if name is some(known) { "{known}: " } else { "" }
+  text = match warning {
+    :regions_moved =>
+      "the regions didn't hold still as they were read, so memory may be missed or counted twice"
+    :threads_changed => "threads kept starting or ending, so the thread count may not fit the map"
+    :no_main_stack => "the map has no [stack], so it may be cut short and its totals too low"
+  }
+
+  Log.line("anonmap: {system.unquoted_line(prefix + text)}")
+}
+
 fn read_map(file: cli.File?) -> SavedMap {
   // All that was read is parsed, and all that was parsed is used.
   claim before saved_map.parse(parsed) {
@@ -62,18 +80,20 @@ fn read_map(file: cli.File?) -> SavedMap {
 }
 
 fn read_process(pid: live.Pid) -> live.Snapshot {
-  // If the thread count is in doubt, the user is told.
+  // If the regions or the thread count are in doubt, the user is told.
   claim if succeeds {
-    last live.snapshot returned seen and result == seen and (seen.is_steady or Log.line called)
+    last live.snapshot returned seen
+      and result == seen
+      and (seen.held_still or warn(:regions_moved) called)
+      and (seen.is_steady or warn(:threads_changed) called)
   }
 
   snapshot = live.snapshot(pid) catch failure {
     fail Refusal { message: "process {pid}: {failure_text(failure)}" }
   }
 
-  if not snapshot.is_steady {
-    Log.line("anonmap: threads kept starting or ending, so the thread count may not fit the map")
-  }
+  if not snapshot.held_still { warn(:regions_moved) }
+  if not snapshot.is_steady { warn(:threads_changed) }
 
   snapshot
 }
@@ -123,19 +143,15 @@ fn read_input(options: Options) -> SavedMap {
   SavedMap { regions: saved.regions, thread_count: options.threads else saved.thread_count }
 }
 
-// A whole map has the main stack near its end. Only an earlier map needs a name.
+// A whole map has the main stack near its end.
 fn warn_if_cut(regions: [Region], name: Str?) {
-  if regions.any(region => region.label == "[stack]") { return }
-
-  prefix = if name is some(known) { "{known}: " } else { "" }
-  warning = "the map has no [stack], so it may be cut short and its totals too low"
-  Log.line("anonmap: {system.unquoted_line(prefix + warning)}")
+  if not regions.any(region => region.label == "[stack]") { warn(:no_main_stack, name) }
 }
 
 fn analyze_map(map: SavedMap, name: Str?, all_patterns: [Pattern], margin: Margin) -> Analysis {
   // Without a main stack, the user is warned.
   claim before analysis.analyze(regions, _, _, _) {
-    regions.any(region => region.label == "[stack]") or Log.line called
+    regions.any(region => region.label == "[stack]") or warn(:no_main_stack) called
   }
 
   claim if memory.is_in_order(map.regions) { overlaps.is_in_order(result.entries) }
@@ -207,7 +223,7 @@ fn save_process(pid: live.Pid) -> List<u8> {
     last read_process returned seen
       and seen.thread_count == count
       and seen.text == text
-      and (seen.regions.any(region => region.label == "[stack]") or Log.line called)
+      and (seen.regions.any(region => region.label == "[stack]") or warn(:no_main_stack) called)
   }
 
   claim if succeeds { last saved_map.write returned saved and saved == result }
@@ -224,7 +240,7 @@ fn run(options: Options) -> List<u8> {
 
   // No job gets around the warning in `analyze_map`.
   claim before analysis.analyze(regions, _, _, _) {
-    regions.any(region => region.label == "[stack]") or Log.line called
+    regions.any(region => region.label == "[stack]") or warn(:no_main_stack) called
   }
 
   // For one map, the output is just its report.

@@ -2,7 +2,7 @@
 import system { FakeDisk, FakeLog }
 import server/scenarios { CommandResult, run_command, start_command, write_file }
 import ./fake_process { FakeProcess }
-import ./sketch { sketch, smaps_text }
+import ./sketch { as_plain_map, sketch, smaps_text }
 
 const tiny_map = "00001000-00009000 rw-p 00000000 00:00 0\nRss: 4 kB\nSwap: 8 kB\n"
 
@@ -11,6 +11,13 @@ const may_be_cut =
 
 fn with_tool(scene: fn()) {
   scenarios.run(main, autostart: false, files: [("tiny", tiny_map)], scene)
+}
+
+// Makes a process whose id is 41.
+fn write_process(map: Str, thread_count: Int) {
+  write_file("/proc/41/smaps", map)
+  write_file("/proc/41/maps", as_plain_map(map))
+  write_file("/proc/41/status", "VmSize:\t16832 kB\nThreads:\t{thread_count}\n")
 }
 
 fn refused(message: Str) -> CommandResult {
@@ -204,6 +211,7 @@ test "--regions gives the evidence for each region, and then the summary" with s
 test "--pid reads the map and the thread count from /proc" with scenarios {
   files = [
     ("/proc/41/smaps", smaps_text(doubtful_map)),
+    ("/proc/41/maps", as_plain_map(smaps_text(doubtful_map))),
     ("/proc/41/status", "Name:\tThreads: 9\nVmSize:\t16832 kB\nThreads:\t3\n"),
   ]
   scenarios.run(
@@ -275,12 +283,26 @@ test "a process's map is one that two looks agreed on, or else the user is warne
   )
 }
 
+test "if the regions never hold still, each job is done as usual, with a warning" with scenarios {
+  job = each("", "--csv", "--save", "--since old")
+  map = smaps_text("{Sight.twice.map}, {main_stack}")
+  with_tool(() => {
+    write_file("old", map)
+    write_process(map, 1)
+    usual = run_command("--pid 41 {job}")
+    expect (usual.exit_code, usual.stderr) == (0, "")
+
+    write_file("/proc/41/maps", as_plain_map(smaps_text("{Sight.above.map}, {main_stack}")))
+    expect run_command("--pid 41 {job}")
+      == CommandResult { stdout: usual.stdout, stderr: "{may_have_moved}\n" }
+  })
+}
+
 test "--save prints the count and the map, which give the report that --pid does" with scenarios {
   (map, warning) = each((smaps_text(doubtful_map), ""), (tiny_map, may_be_cut))
   count = each(2, 3, 4000)
   with_tool(() => {
-    write_file("/proc/41/smaps", map)
-    write_file("/proc/41/status", "VmSize:\t16832 kB\nThreads:\t{count}\n")
+    write_process(map, count)
     saved = run_command("--pid 41 --save")
     expect saved == CommandResult { stdout: "Threads: {count}\n{map}", stderr: warning }
     expect run_command("--regions", input: saved.stdout) == run_command("--pid 41 --regions")
@@ -310,8 +332,7 @@ test "--since reports on each map as it would alone, with the options that apply
     write_file("mine", "pattern frame\npurpose frames\npoints 5\nregion it perms=rw-p")
     write_file("old", "Threads: 3\n{smaps_text(doubtful_map)}")
     write_file("new", "Threads: 5\n{map}")
-    write_file("/proc/41/smaps", map)
-    write_file("/proc/41/status", "VmSize:\t16832 kB\nThreads:\t4\n")
+    write_process(map, 4)
     before = run_command("old {for_both}").stdout
     now = run_command("{for_newer} {for_both}", input: map).stdout
     expect both_reports("--since old {for_newer} {for_both}", map)
@@ -790,8 +811,7 @@ test "--csv follows the thread count, wherever that comes from" with scenarios {
   rows = "thread stacks,guess,4,16700,16376,324,0\nmain stack,kernel,1,132,120,12,0\n"
   with_tool(() => {
     write_file("saved", "Threads: 3\n{map}")
-    write_file("/proc/41/smaps", map)
-    write_file("/proc/41/status", "VmSize:\t16832 kB\nThreads:\t3\n")
+    write_process(map, 3)
     source = each("--threads 3", "saved", "saved --margin 0", "--pid 41")
     expect run_command("--csv {source}", input: map).stdout == csv_heading + rows
     expect run_command("--csv --threads 2", input: map).stdout.contains("\nlarge buffers,guess,1,")

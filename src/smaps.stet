@@ -167,7 +167,7 @@ fn cut_word(line: [u8]) -> ([u8], [u8]) {
 }
 
 // Reads a line such as "7f00-8f00 rw-p 00000000 00:00 0   [heap]".
-fn parse_heading(line: [u8]) -> Region? {
+pub fn parse_heading(line: [u8]) -> Region? {
   claim if result is some(region) {
     rules.is_heading_of(line, region) and region.flags.is_empty()
   }
