@@ -2,9 +2,12 @@
 import system { At, Fs }
 import ./sketch { smaps_text }
 
+// The size is in KiB.
+pub data Status { size: Int, thread_count: Int }
+
 // Each read takes the next item of its list, and once the maps run out, the process has exited. The
 // maps are sketches, and serve for both the detailed map and the plain one.
-pub type FakeProcess { pub maps: List<Text>, pub thread_counts: List<Int> }
+pub type FakeProcess { pub maps: List<Text>, pub statuses: List<Status> }
 
 pub FakeProcess is Fs {
   forward begin,
@@ -24,7 +27,8 @@ pub FakeProcess is Fs {
 
     name = "{path}"
     text = if name.contains("/status") {
-      "VmSize:\t8 kB\nThreads:\t{@thread_counts.remove(0)}\n"
+      status = @statuses.remove(0)
+      "VmSize:\t{status.size} kB\nThreads:\t{status.thread_count}\n"
     } else if name.contains("/smaps") {
       smaps_text(@maps.remove(0))
     } else {

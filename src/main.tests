@@ -1,7 +1,7 @@
 // These tests run the real main on a simulated machine.
 import system { FakeDisk, FakeLog }
 import server/scenarios { CommandResult, run_command, start_command, write_file }
-import ./fake_process { FakeProcess }
+import ./fake_process { FakeProcess, Status }
 import ./sketch { as_plain_map, sketch, smaps_text }
 
 const tiny_map = "00001000-00009000 rw-p 00000000 00:00 0\nRss: 4 kB\nSwap: 8 kB\n"
@@ -267,7 +267,10 @@ test "a process's map is one that two looks agreed on, or else the user is warne
   Fs.files["/proc/7/smaps"] = tiny_map.bytes
   process = FakeProcess {
     maps: tries.flat_map(each => ["{each.first.map}", "{each.second.map}"]),
-    thread_counts: tries.flat_map(each => [2, 2 + Int(each.starts_thread)]),
+    statuses: tries.flat_map(each => {
+      size = sketch(each.first.map).sum(region => region.size())
+      [Status { size, thread_count: 2 }, Status { size, thread_count: 2 + Int(each.starts_thread) }]
+    }),
   }
 
   seen = with Fs = take process { read_process(7) }
@@ -281,6 +284,26 @@ test "a process's map is one that two looks agreed on, or else the user is warne
   expect usable.any(
     each => sketch(each.first.map) == seen.regions and each.starts_thread != seen.is_steady
   )
+}
+
+type LookCount = Int where 1 <= it <= 20
+data Streak { is_missed: Bool, looks: LookCount }
+type Streaks = List<Streak> where it.size <= 12
+
+// The process always has one buffer, as its status says, but a streak of looks may all be wrong.
+test "a buffer that keeps moving is counted once, or else the user is warned" (streaks: Streaks)
+    with Fs, Disk, FileInfo, FileControl = FakeDisk.new(), Log = FakeLog {} {
+  Fs.files["/proc/7/smaps"] = tiny_map.bytes
+  var maps = List<Text>()
+  for streak in streaks {
+    maps.grow_by(streak.looks, if streak.is_missed { Sight.missed.map } else { Sight.twice.map })
+    maps.push(Sight.above.map)
+  }
+
+  maps.grow_by(3, Sight.below.map)
+  process = FakeProcess { maps, statuses: List.filled(20, Status { size: 260, thread_count: 1 }) }
+  seen = with Fs = take process { read_process(7) }
+  expect seen.regions.sum(region => region.resident) == 256 or Log.lines.has(may_have_moved)
 }
 
 test "if the regions never hold still, each job is done as usual, with a warning" with scenarios {
