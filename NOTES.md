@@ -55,6 +55,8 @@ None.
 - A running process isn't paused. It's read up to 10 times, until its regions don't overlap, their
   sizes agree, it doesn't call exec meanwhile, its thread count holds still, and a second look finds
   regions at just the same addresses. After an exec, it's given 0.1 s to load the new program.
+- If the regions don't add up to the VmSize in the process's status, 60 more looks have to agree too,
+  1 ms apart. A mismatch alone gives no warning, since kernels differ in what they count.
 - If no read passes all of that, or the process exits first, the best whole read is used, with a warning
   for each doubt. That's one whose regions held still, then one whose count did, and then the latest.
   With no whole read, as when regions overlap in all ten, the process is refused, by rules 1 and 7.

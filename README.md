@@ -58,11 +58,12 @@ This is an idle Java program, with some rows left out. Amounts are in KiB.
 ## Where it can mislead
 
 - **Memory that moves.** A running process isn't paused, so a read is only trusted if a second look, at
-  `/proc/PID/maps`, finds regions at just the same addresses. After ten tries, the report comes with a
-  warning that memory may be missed or counted twice. Only addresses are compared, so pages can still
-  come and go. A buffer that moves back and forth faster than one look takes can fool both in the same
-  way, with no warning. `--save` warns as it saves, but the file doesn't keep the warning, and a map
-  that `cat` saved had no second look.
+  `/proc/PID/maps`, finds regions at just the same addresses. If they don't add up to the process's
+  VmSize, 60 more looks have to agree. After ten tries, the report comes with a warning that memory may
+  be missed or counted twice. Only addresses are compared, so pages can still come and go, and a move
+  that's undone between two looks isn't seen. Very fast moves could still fool every look in the same
+  way. `--save` warns as it saves, but the file doesn't keep the warning, and a map that `cat` saved had
+  no second look. A process whose regions overlap in all ten reads is refused.
 
 ## Hunting a leak
 

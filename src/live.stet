@@ -11,6 +11,10 @@ const max_attempts = 10
 // An exec takes some milliseconds to free a large map, and until then the new one is all but empty.
 const time_for_exec = 100ms
 
+// How many more looks have to agree with a map whose regions don't add up to the process's size.
+// A buffer that moved without a pause spoiled up to 21 in a row.
+const extra_looks = 60
+
 pub type Pid = Int where 1 <= it <= 1 << 22  // Linux has no more ids than this.
 
 pub data Snapshot {
@@ -56,10 +60,10 @@ fn Snapshot.trust(self) -> (Bool, Bool) { (@held_still, @is_steady) }
 // as when they're resized.
 fn read_once(pid: Pid) -> Snapshot? {
   path: Path = "/proc/{pid}/smaps"
-  count_before = read_thread_count(pid)
+  before = read_status(pid)
   opened_before = io.open(path) catch e { fail failure_from(e) }
   text = read_file(path)
-  thread_count = read_thread_count(pid)
+  after = read_status(pid)
 
   // If the process exits or execs, its map just ends early.
   was_cut = is_gone(opened_before) catch e { fail failure_from(e) }
@@ -68,9 +72,7 @@ fn read_once(pid: Pid) -> Snapshot? {
     return none
   }
 
-  // The plain map takes a tenth of the time, so a move that spoiled the first look is far less
-  // likely to spoil this one in the same way. If it can't be had, the first is just unconfirmed.
-  second_look = io.read("/proc/{pid}/maps") catch _ { [] }
+  second_look = look_again(pid)
 
   regions = smaps.parse(text) catch e {
     if e.problem is :out_of_order | :wrong_size { return none }
@@ -79,11 +81,38 @@ fn read_once(pid: Pid) -> Snapshot? {
 
   if regions.is_empty() { return none }
 
-  // An exec may be why the looks differ, and then the next read has to wait for it too.
+  // Fast moves fall into step with a reader, and spoil one look after another in the same way. The
+  // process's size gives that away, but some kernels count it differently, so it only casts doubt.
+  size = mapped_size(regions)
   held_still = has_same_addresses(second_look, regions)
+    and ((before.size == size and after.size == size) or stays_still(pid, regions))
+
+  // An exec may be why the looks differ, and then the next read has to wait for it too.
   if not held_still and (is_gone(opened_before) catch _ { true }) { _ = tasks.sleep(time_for_exec) }
 
-  Snapshot { text, regions, thread_count, is_steady: thread_count == count_before, held_still }
+  is_steady = after.thread_count == before.thread_count
+  Snapshot { text, regions, thread_count: after.thread_count, is_steady, held_still }
+}
+
+// The plain map takes a tenth of the time, so a move that spoiled the first look is far less likely
+// to spoil this one too. If it can't be had, it's empty, and confirms nothing.
+fn look_again(pid: Pid) -> List<u8> {
+  io.read("/proc/{pid}/maps") catch _ { [] }
+}
+
+// The pauses put the looks out of step with any moves.
+fn stays_still(pid: Pid, regions: [Region]) -> Bool {
+  for _ in 0..extra_looks {
+    _ = tasks.sleep(1ms)
+    if not has_same_addresses(look_again(pid), regions) { return false }
+  }
+
+  true
+}
+
+// The kernel leaves its own page of system calls out of a process's size.
+fn mapped_size(regions: [Region]) -> Int {
+  regions.sum(region => if region.label == "[vsyscall]" { 0 } else { region.size() })
 }
 
 // An open map stays tied to the address space that it was opened on, and reads as empty once that's
@@ -99,12 +128,15 @@ fn has_same_addresses(plain_map: [u8], regions: [Region]) -> Bool {
   }
 }
 
-fn read_thread_count(pid: Pid) -> threads.Count {
+// The size is that of all the regions, in KiB.
+data Status { size: Int?, thread_count: threads.Count }
+
+fn read_status(pid: Pid) -> Status {
   status = read_file("/proc/{pid}/status")
-  if field(status, "VmSize:") is none { fail Failure.no_memory }
+  size = field(status, "VmSize:") else fail Failure.no_memory
   if field(status, "Threads:")?.to_int() is some(number)
       and threads.Count.of(number) is some(count) {
-    return count
+    return Status { size: size.strip_suffix(" kB")?.to_int(), thread_count: count }
   }
 
   fail Failure.unreadable("status: there's no thread count")

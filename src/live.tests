@@ -16,9 +16,10 @@ fn next_read(before: Str, map: Str, after: Str) {
   for text in [before, map, after] { Fs.read.answer_next(:ok(copy text.bytes)) }
 }
 
-// Sets those, and a second look that agrees.
+// Sets those, with the map's own size, and a second look that agrees.
 fn next_attempt(before: Str, map: Str, after: Str) {
-  next_read(before, map, after)
+  size = "{(smaps.parse(map) catch _ { [] }).sum(region => region.size())} kB"
+  next_read(before.replace("8 kB", size), map, after.replace("8 kB", size))
   Fs.read.answer_next(:ok(sketch.as_plain_map(map).into_bytes()))
 }
 
@@ -128,6 +129,20 @@ test "it's given that time too if the exec came during the second look" {
 test "only addresses have to hold still" {
   next_read(status(2), good_map(), status(2))
   Fs.read.answer_next(:ok(sketch.as_plain_map(smaps_text("r--p 8 label=[heap]")).into_bytes()))
+  expect snapshot(7).held_still
+}
+
+test "a still process whose size is counted differently is trusted" {
+  odd = status(2).replace("8 kB", each("12 kB", "many"))
+  next_read(odd, good_map(), odd)
+  Fs.files["/proc/7/maps"] = sketch.as_plain_map(good_map()).bytes
+  expect snapshot(7).held_still
+}
+
+test "one more look is enough if the regions add up, without the kernel's own page" {
+  map = smaps_text("rw-p 8, gap 4, --xp 4 label=[vsyscall]")
+  next_read(status(2), map, status(2))
+  Fs.read.answer_next(:ok(sketch.as_plain_map(map).into_bytes()))
   expect snapshot(7).held_still
 }
 

@@ -286,7 +286,7 @@ test "a process's map is one that two looks agreed on, or else the user is warne
   )
 }
 
-type LookCount = Int where 1 <= it <= 20
+type LookCount = Int where 1 <= it <= 60
 data Streak { is_missed: Bool, looks: LookCount }
 type Streaks = List<Streak> where it.size <= 12
 
