@@ -886,3 +886,26 @@ test "--csv tells of a mismatch and of close rivals on standard error" with scen
       == CommandResult { stdout: csv_heading + rows, stderr: told }
   })
 }
+
+fn drivers_warning(amount: Str, prefix: Str = "") -> Text {
+  "anonmap: {prefix}{amount} KiB that's shown as reserved is mapped by drivers, and may be in use\n"
+}
+
+test "a driver's memory keeps its numbers, and comes with a warning" with scenarios {
+  ring = "rw-s 65540 flag=pf flag=io label=anon_inode:[perf_event], gap 4, "
+    + "r--p 16 flag=pf flag=io label=[vvar], gap 4, ---p 4096, {main_stack}"
+  ring_rows = """
+    main stack,kernel,1,132,120,12,0
+    kernel objects,kernel,2,65556,65556,0,0
+    bare reservations,guess,1,4096,4096,0,0
+
+    """
+  grabbers = "rw-s 600 flag=pf label=/dev/grabber0, gap 4, "
+    + "rw-s 524 rss=100 flag=io label=/dev/grabber1, {main_stack}"
+  grabber_rows = "mapped files,kernel,2,1124,1024,100,0\nmain stack,kernel,1,132,120,12,0\n"
+  (map, rows, amount) = each((ring, ring_rows, "65,556"), (grabbers, grabber_rows, "1,024"))
+  with_tool(() => {
+    expect run_command("--csv --threads 1", input: smaps_text(map))
+      == CommandResult { stdout: csv_heading + rows, stderr: drivers_warning(amount) }
+  })
+}
