@@ -909,3 +909,40 @@ test "a driver's memory keeps its numbers, and comes with a warning" with scenar
       == CommandResult { stdout: csv_heading + rows, stderr: drivers_warning(amount) }
   })
 }
+
+type DevicePages = Int where 0 <= it <= 200
+data Device { is_pf: Bool, is_io: Bool, is_named: Bool, reserved: DevicePages, in_use: Pages }
+type Devices = List<Device> where it.size <= 6
+
+test "every job warns just when drivers map 1,024 KiB that's shown as reserved" (devices: Devices)
+    with scenarios {
+  var map = "at 65536", by_drivers = 0
+  for device in devices {
+    map.add(", r--s {4 * (1 + device.in_use + device.reserved)} rss={4 * device.in_use} swap=4")
+    if device.is_pf { map.add(" flag=pf") }
+    if device.is_io { map.add(" flag=io") }
+    if device.is_named { map.add(" label=/dev/grabber") }
+    if device.is_pf or device.is_io { by_drivers += 4 * device.reserved }
+  }
+
+  text = smaps_text("{map}, {main_stack}")
+  about_new = if by_drivers >= 1024 { drivers_warning(by_drivers.with_commas()) } else { "" }
+  about_old = about_new.replace("anonmap: ", "anonmap: saved: ")
+  with_tool(() => {
+    write_file("saved", text)
+    write_file("plain", smaps_text(main_stack))
+    write_process(text, 1)
+    for job in ["saved", "saved --csv", "--pid 41", "--pid 41 --save", "--since plain saved"] {
+      output = run_command(job)
+      expect (output.exit_code, output.stderr) == (0, about_new)
+    }
+
+    expect run_command("--since saved plain").stderr == about_old
+    expect run_command("--since saved --pid 41").stderr == about_old + about_new
+  })
+}
+
+test "drivers' 1,020 KiB gets no warning" with scenarios {
+  input = smaps_text("rw-s 1024 rss=4 flag=pf flag=io label=/dev/grabber, {main_stack}")
+  with_tool(() => { expect run_command("", input: input).stderr == "" })
+}
