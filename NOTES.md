@@ -23,7 +23,9 @@ None.
 12. A CSV reader gets seven fields from every line of `--csv`, whatever a purpose is called.
 13. Those lines give the purposes, sources and numbers that the report's table gives for the same input
     and options.
-14. If a process's regions kept moving as it was read, I'm warned.
+14. If a process's regions kept moving as it was read, or drivers map 1,024 KiB or more that's shown as
+    reserved, I'm warned.
+15. For any saved map, no pattern or warning alters the total row or the kernel's rows.
 
 ## Other rules
 - MAPPED is all of the address space, and RESERVED is what's neither resident nor swapped.

@@ -48,7 +48,8 @@ This is an idle Java program, with some rows left out. Amounts are in KiB.
     allocator pools  large buffers            6  18,540    16,980     1,560        0  3 to 8
     large buffers    allocator pools          1  32,768    32,768         0        0       2
 
-- MAPPED is RESERVED + RESIDENT + SWAPPED. RESERVED has no page behind it in this process.
+- MAPPED is RESERVED + RESIDENT + SWAPPED. RESERVED is where the kernel counts no page for this process.
+  There usually is none, but a driver's pages aren't counted even when they're there.
 - Each match scores points, and the matches that score the most without overlapping are picked. If
   they have too many or too few stacks, stacks lose or gain up to 10 points to settle close calls.
 - A rival is another purpose that a region has in a reading at most 10 points behind, or `--margin N`.
@@ -64,6 +65,12 @@ This is an idle Java program, with some rows left out. Amounts are in KiB.
   that's undone between two looks isn't seen. Very fast moves could still fool every look in the same
   way. `--save` warns as it saves, but the file doesn't keep the warning, and a map that `cat` saved had
   no second look. A process whose regions overlap in all ten reads is refused.
+- **A driver's memory.** The map doesn't count the pages of a region marked `pf` or `io`, such as a
+  frame grabber's ring. If RESERVED comes to 1,024 KiB or more in those regions, a warning gives the
+  amount. The numbers don't change, and the map can't say how much of it is in use. There's no warning
+  for less, for a driver that sets neither flag, or for a map without VmFlags.
+- **Pages that are mapped twice.** A page that one process maps twice counts twice, as it does in the
+  kernel's Rss. Some ring buffers do that, and so does Java's ZGC.
 
 ## Hunting a leak
 
@@ -152,14 +159,16 @@ works out. **That it prints those answers correctly is only tested.**
   permissions, labels, flags and amounts, and no two overlap. Swap is cut down if it wouldn't fit beside
   the region's resident memory.
 - **Damage.** A refusal gives no report, and exit code 2. One mistake that's found in a pattern file
-  refuses all of it. A map with no `[stack]` gets a warning. A map is refused if:
+  refuses all of it. A map is refused if:
   - a region lacks Rss or Swap, or only some regions have Size, VmFlags or a hugetlb line
   - a region has one of those lines twice, or one of their amounts isn't a number of kB
   - a Size disagrees with its addresses by more than a stack's guard page
   - a `Threads:` line comes after the first line
   - the last line ends in neither a newline nor "kB"
-- **Warnings.** A process's map comes with a warning unless it was compared with a second look and
-  passed. Taking that look, and comparing their addresses, are only tested.
+- **Warnings.** A map with no `[stack]` gets a warning. So does one in which drivers map 1,024 KiB or
+  more that's shown as reserved, with the right amount. So does a process's, unless it was compared with
+  a second look and passed. Taking the looks and comparing their addresses are only tested, and so are
+  the warnings' words, that each map of `--since` gets its own, and that there are no needless ones.
 - **Totals.** Each region counts in exactly one row. A row's mapped, resident and swapped amounts are
   the sums of its regions', and the rows' mapped amounts add up to the whole map. What's reserved is the
   rest of what's mapped, and is never negative.

@@ -40,7 +40,7 @@ Options is cli.Cli { file as "FILE", pid as "-p --pid" }
 data Refusal { message: Text }
 
 // Why a report may mislead.
-type Warning = regions_moved | threads_changed | no_main_stack
+type Warning = regions_moved | threads_changed | no_main_stack | driver_memory(Int)
 
 // Only an earlier map needs a name.
 fn warn(warning: Warning, name: Str? = none) {
@@ -52,6 +52,8 @@ fn warn(warning: Warning, name: Str? = none) {
       "the regions didn't hold still as they were read, so memory may be missed or counted twice"
     :threads_changed => "threads kept starting or ending, so the thread count may not fit the map"
     :no_main_stack => "the map has no [stack], so it may be cut short and its totals too low"
+    :driver_memory(kib) =>
+      "{kib.with_commas()} KiB that's shown as reserved is mapped by drivers, and may be in use"
   }
 
   Log.line("anonmap: {system.unquoted_line(prefix + text)}")
@@ -143,20 +145,33 @@ fn read_input(options: Options) -> SavedMap {
   SavedMap { regions: saved.regions, thread_count: options.threads else saved.thread_count }
 }
 
-// A whole map has the main stack near its end.
-fn warn_if_cut(regions: [Region], name: Str?) {
+// The user has been told if the map has no main stack, and how much drivers map, if that's much.
+spec fn is_warned_of(regions: [Region]) -> Bool {
+  by_drivers = regions.sum(region => if region.flags.has("pf") or region.flags.has("io") {
+    region.end - region.start - region.resident - region.swapped
+  } else {
+    0
+  })
+
+  (regions.any(region => region.label == "[stack]") or warn(:no_main_stack) called)
+    and (by_drivers < 1024
+      or any warn(warning) returned _ { warning is :driver_memory(kib) and kib == by_drivers })
+}
+
+fn warn_of_map(regions: [Region], name: Str?) {
+  // A whole map has the main stack near its end.
   if not regions.any(region => region.label == "[stack]") { warn(:no_main_stack, name) }
+
+  by_drivers = regions.sum(region => region.uncounted())
+  if by_drivers >= 1024 { warn(:driver_memory(by_drivers), name) }
 }
 
 fn analyze_map(map: SavedMap, name: Str?, all_patterns: [Pattern], margin: Margin) -> Analysis {
-  // Without a main stack, the user is warned.
-  claim before analysis.analyze(regions, _, _, _) {
-    regions.any(region => region.label == "[stack]") or warn(:no_main_stack) called
-  }
+  claim before analysis.analyze(regions, _, _, _) { is_warned_of(regions) }
 
   claim if memory.is_in_order(map.regions) { overlaps.is_in_order(result.entries) }
 
-  warn_if_cut(map.regions, name)
+  warn_of_map(map.regions, name)
   analysis.analyze(map.regions, all_patterns, map.thread_count, margin)
 }
 
@@ -218,18 +233,18 @@ fn compare(old_file: cli.File, options: Options, all_patterns: [Pattern]) -> Tex
 }
 
 fn save_process(pid: live.Pid) -> List<u8> {
-  // The count and the text are from one read, and without a main stack, the user is warned.
+  // The count and the text are from one read, and the user has its warnings.
   claim before saved_map.write(count, text) {
     last read_process returned seen
       and seen.thread_count == count
       and seen.text == text
-      and (seen.regions.any(region => region.label == "[stack]") or warn(:no_main_stack) called)
+      and is_warned_of(seen.regions)
   }
 
   claim if succeeds { last saved_map.write returned saved and saved == result }
 
   snapshot = read_process(pid)
-  warn_if_cut(snapshot.regions, none)
+  warn_of_map(snapshot.regions, none)
   saved_map.write(snapshot.thread_count, snapshot.text)
 }
 
@@ -238,10 +253,8 @@ fn run(options: Options) -> List<u8> {
     options.patterns is none or (last read_patterns returned theirs and theirs == used)
   }
 
-  // No job gets around the warning in `analyze_map`.
-  claim before analysis.analyze(regions, _, _, _) {
-    regions.any(region => region.label == "[stack]") or warn(:no_main_stack) called
-  }
+  // No job gets around the warnings in `analyze_map`.
+  claim before analysis.analyze(regions, _, _, _) { is_warned_of(regions) }
 
   // For one map, the output is just its report.
   claim if succeeds and not options.print_patterns and not options.save and options.since is none {

@@ -22,6 +22,11 @@ pub fn Region.size(self) -> Kib { @end - @start }
 
 pub fn Region.in_use(self) -> Kib { @resident + @swapped }
 
+// What seems only reserved, but may be in use, since the kernel doesn't count a driver's pages.
+pub fn Region.uncounted(self) -> Kib {
+  if @flags.has("pf") or @flags.has("io") { @size() - @in_use() } else { 0 }
+}
+
 pub spec fn is_in_order(regions: [Region]) -> Bool {
   every i in 1..regions.size { regions[i - 1].end <= regions[i].start }
 }

@@ -49,7 +49,7 @@ pub data Usage { regions: Int = 0, mapped: Int = 0, resident: Int = 0, swapped: 
 
 pub fn Usage.in_use(self) -> Int { @resident + @swapped }
 
-// The address space that has no page behind it, in memory or in swap.
+// The address space in which the kernel counts no page, in memory or in swap.
 pub fn Usage.reserved(self) -> Int {
   claim result + @resident + @swapped == @mapped
 
