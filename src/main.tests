@@ -946,3 +946,38 @@ test "drivers' 1,020 KiB gets no warning" with scenarios {
   input = smaps_text("rw-s 1024 rss=4 flag=pf flag=io label=/dev/grabber, {main_stack}")
   with_tool(() => { expect run_command("", input: input).stderr == "" })
 }
+
+const arena_start = "at {0x7f0004000000 / 1024}"
+
+test "an arena with locked pages is still a pool" with scenarios {
+  one_lock = "rw-p 58828 rss=58828 flag=nr, rw-p 4 rss=4 flag=lo flag=nr, ---p 6704 flag=nr"
+  two_locks = "rw-p 20000 rss=20000 flag=nr, rw-p 4 rss=4 flag=lo flag=nr, "
+    + "rw-p 9000 rss=8000 flag=nr, rw-p 8 rss=8 flag=lo flag=nr, rw-p 4 rss=4 flag=nr, "
+    + "---p 36520 flag=nr, rw-p 5004 rss=5000"
+  (map, rows) = each(
+    (one_lock, "allocator pools,guess,3,65536,6704,58832,0"),
+    (two_locks, "allocator pools,guess,6,65536,37520,28016,0\nlarge buffers,guess,1,5004,4,5000,0"),
+  )
+  with_tool(() => {
+    expect run_command("--csv --threads 1", input: smaps_text("{arena_start}, {map}, {main_stack}"))
+      == CommandResult { stdout: "{csv_heading}{rows}\nmain stack,kernel,1,132,120,12,0\n" }
+  })
+}
+
+test "a thread's stack with a locked variable is still one stack" with scenarios {
+  input = smaps_text(
+    "---p 4 flag=nh, rw-p 7868 rss=4 flag=nh, rw-p 4 rss=4 flag=lo flag=nh, "
+      + "rw-p 320 rss=320 flag=nh, rw-p 300 rss=200, {main_stack}"
+  )
+  rows = """
+    thread stacks,guess,4,8196,7868,328,0
+    large buffers,guess,1,300,100,200,0
+    main stack,kernel,1,132,120,12,0
+
+    """
+  with_tool(() => {
+    output = run_command("--csv --threads 3", input: input)
+    expect (output.exit_code, output.stdout) == (0, csv_heading + rows)
+    expect output.stderr.contains("Stacks: 2 (1 labeled, 1 guessed). MISMATCH: 1 stack too few.")
+  })
+}
