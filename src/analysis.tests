@@ -57,6 +57,75 @@ test "threads' stacks that grow down are still theirs" {
   expect guesses("{one}, {one}") == "stacks stacks stacks stacks"
 }
 
+table Lockable     | map: Str {
+  arena            | "rw-p 20000 flag=nr, ---p 45536 flag=nr"
+  new_arena        | "rw-p 132 flag=nr, ---p 65404 flag=nr"
+  full_arena       | "rw-p 65536 flag=nr"
+  merged_arenas    | "rw-p 70000 flag=nr, ---p 61072 flag=nr"
+  stack            | "---p 4 flag=nh, rw-p 8192 flag=nh"
+  odd_stack        | "---p 64 flag=nh, rwxp 300 flag=nh"
+  java_stack       | "---p 16, rw-p 1008 flag=nh"
+  merged_guard     | "---p 1048580, rw-p 8192 flag=nh"
+  inner_guard      | "rw-p 516 flag=nh flag=gu"
+  merged_8m_stacks | "rw-p 24588 flag=nh"
+  merged_2m_stacks | "rw-p 4104 flag=nh"
+  merged_1m_stacks | "rw-p 1028 flag=nh"
+}
+
+// A lock covers these sixteenths of a region, or just the first page of them.
+type Sixteenth = Int where 0 <= it < 16
+data Lock { is_in_last: Bool, from: Sixteenth, to: Sixteenth, is_one_page: Bool }
+type Locks = List<Lock> where it.size <= 5
+
+// Splits a region as mlock would, given the starts and ends of the locks.
+fn locked(region: Region, ranges: [(Int, Int)]) -> List<Region> {
+  var edges = ranges.flat_map(((from, to)) => [from, to]) + [region.start, region.end]
+  edges.sort()
+  edges.dedup()
+
+  var pieces = List<Region>()
+  for at in 1..edges.size {
+    var piece = Region { ..region, start: edges[at - 1], end: edges[at] }
+    if ranges.any(((from, to)) => from <= piece.start < to) { piece.flags.push("lo") }
+    if pieces.last()?.flags == piece.flags {
+      pieces[pieces.size - 1].end = piece.end
+    } else {
+      pieces.push(piece)
+    }
+  }
+
+  pieces
+}
+
+fn Lock.range(self, region: Region) -> (Int, Int) {
+  pages = region.size() / 4
+  from = pages * min(@from, @to) / 16
+  to = if @is_one_page { from + 1 } else { max(from + 1, pages * (max(@from, @to) + 1) / 16) }
+  (region.start + 4 * from, region.start + 4 * to)
+}
+
+test "locks change no address's purpose, add no rival and keep the number of stacks" (
+  kind: Lockable,
+  locks: Locks,
+) {
+  whole = sketch("at 65236, rw-p 300, {kind.map}, rw-p 300, gap 4, rw-p 132 label=[stack]")
+  var split = List<Region>(), origins = List<Int>()
+  for at, region in whole {
+    here = locks.filter(lock => at == if lock.is_in_last { whole.size - 3 } else { 1 })
+    is_flagged = region.flags.has("nr") or region.flags.has("nh")
+    split.append(locked(region, if is_flagged { here.map(lock => lock.range(region)) } else { [] }))
+    origins.grow_to(split.size, at)
+  }
+
+  before = analyze(whole, pattern_file.builtin(), none, 10)
+  now = analyze(split, pattern_file.builtin(), none, 10)
+  expect now.thread_check == before.thread_check
+  for at, origin in origins {
+    expect now.entries[at].guess == before.entries[origin].guess
+    expect now.rivals[at].all(rival => before.rivals[origin].has(rival))
+  }
+}
+
 test "allocator pools" {
   expect guesses("at 65536, rw-p 132 flag=nr, ---p 65404 flag=nr") == "pools pools"
   expect guesses("at 65536, rw-p 131072 rss=131072 flag=nr") == "pools"
