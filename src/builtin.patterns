@@ -12,6 +12,7 @@
 #     need WHAT TEST...    there's no match unless WHAT passes every test
 #     never WHAT TEST...   there's no match if it does
 #     +N WHAT TEST...      a clue: N more points if it does, or with -N, fewer
+#     locks +N FLAG        it also matches if locked pages have cut its regions into pieces
 #
 # WHAT is a region's name, `run` for all of them together, or `below` or `above` for the region that
 # touches the run on that side. If none does, it passes no test.
@@ -25,6 +26,11 @@
 #   label=file       a neighbor's label: file, shared, huge_pages, heap, main_stack, thread_stack,
 #                    named, kernel or none
 #   gap-below=1M..   the unmapped space before it, and gap-above for the space after
+#
+# A cut is where two unlabeled regions touch that have the same permissions and both have FLAG, and at
+# least one is locked (lo). With `locks +N FLAG within SIZE`, there's none at a multiple of SIZE. All
+# the pieces of a region are tested together, and each cut adds N points, so that the whole can
+# outscore what its pieces would match alone.
 #
 # Commas separate alternatives, as in size=1M,8M. The matches that score the most together without
 # overlapping are picked. Of two that tie, the one that begins at the higher address wins, or else

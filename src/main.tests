@@ -208,6 +208,15 @@ test "--regions gives the evidence for each region, and then the summary" with s
   })
 }
 
+test "--regions says when a match is in pieces" with scenarios {
+  input = smaps_text("rw-p 8 flag=nr, rw-p 4 flag=nr flag=lo")
+  with_tool(() => {
+    write_file("mine", "pattern frame\npurpose frames\npoints 5\nlocks +20 nr\nregion it")
+    output = run_command("--patterns mine --regions", input: input).stdout
+    expect output.count("frames   frame (split by locks), 25 points\n") == 2
+  })
+}
+
 test "--pid reads the map and the thread count from /proc" with scenarios {
   files = [
     ("/proc/41/smaps", smaps_text(doubtful_map)),

@@ -2,7 +2,7 @@
 import ./labels
 import ./memory { Permissions, Region }
 import ./pattern_rules as rules
-import ./patterns { Clue, Mask, Pattern, Range, Stacks, Test }
+import ./patterns { Clue, Locks, Mask, Pattern, Range, Stacks, Test }
 
 // A pattern that fits the regions `first..end`. The numbers are positions in their lists.
 pub data Match { pattern: Size, first: Size, end: Size, points: Int, stacks: Int = 0 }
@@ -58,33 +58,87 @@ fn matches_at(regions: [Region], first: Size, all_patterns: [Pattern]) -> List<M
       }
     }
 
-    end = first + pattern.parts.size
-    if end > regions.size or not is_unlabeled(regions, first, end) { continue }
+    if match_with(none, regions, first, index, pattern) is some(whole) { found.push(whole) }
 
-    run = Span { regions, first, end }
-    if has_shape(run, pattern) and score(run, pattern) is some(points) {
-      found.push(Match {
-        pattern: index,
-        first,
-        end,
-        points,
-        stacks: stacks_in(run, pattern.stacks),
-      })
+    // A run begins with its first piece, which also keeps the work in proportion to the map.
+    if pattern.locks is some(locks)
+        and not is_cut(locks, regions, first)
+        and edge(locks, regions, first, pattern.parts.size) > first + pattern.parts.size
+        and match_with(locks, regions, first, index, pattern) is some(in_pieces) {
+      found.push(in_pieces)
     }
   }
 
   found
 }
 
+// Each of the pattern's parts is one region, or with `locks`, all of its pieces.
+fn match_with(
+  locks: Locks?,
+  regions: [Region],
+  first: Size,
+  index: Size,
+  pattern: Pattern,
+) -> Match? {
+  claim every each: Match {
+    (result == each)
+      == (each.first == first
+        and each.pattern == index
+        and rules.is_match_with(locks, each, pattern, regions))
+  }
+
+  end = edge(locks, regions, first, pattern.parts.size)
+  if end > regions.size or not is_unlabeled(regions, first, end) { return none }
+
+  run = Span { regions, first, end }
+  if not has_shape(run, pattern, locks) { return none }
+
+  points = try score(run, pattern, locks)
+  Match { pattern: index, first, end, points, stacks: stacks_in(run, pattern.stacks) }
+}
+
+// Returns where a run's first `count` parts end.
+fn edge(locks: Locks?, regions: [Region], first: Size, count: Size) -> Size {
+  claim result == rules.edge(locks, regions, first, count)
+
+  allowed = locks else return first + count
+  var at = first
+  for done in 0..count {
+    invariant at == rules.edge(locks, regions, first, done)
+
+    at += 1
+    while is_cut(allowed, regions, at) {
+      invariant rules.past_cuts(allowed, regions, at) == rules.edge(locks, regions, first, done + 1)
+
+      at += 1
+    }
+  }
+
+  at
+}
+
+fn is_cut(locks: Locks, regions: [Region], at: Size) -> Bool {
+  claim result == rules.is_cut(locks, regions, at)
+
+  if at == 0 or at >= regions.size { return false }
+
+  sides = regions[at - 1..=at]
+  sides[0].end == sides[1].start
+    and sides[0].permissions == sides[1].permissions
+    and sides.all(side => side.label.is_empty() and side.flags.has(locks.flag))
+    and sides.any(side => side.flags.has("lo"))
+    and not (locks.block is some(size) and sides[1].start % size == 0)
+}
+
 fn is_unlabeled(regions: [Region], first: Size, end: Size) -> Bool {
   regions[first..end].all(region => region.label.is_empty())
 }
 
-fn has_shape(run: Span, pattern: Pattern) -> Bool {
-  claim result == rules.has_shape(pattern, run.regions, run.first)
+fn has_shape(run: Span, pattern: Pattern, locks: Locks?) -> Bool {
+  claim result == rules.has_shape(pattern, locks, run.regions, run.first)
 
   for offset, part in pattern.parts {
-    member = run.only(run.first + offset)
+    member = run.member(offset, locks)
     gap = member.gap_below()
     is_placed = if part.gap is some(allowed) {
       is_within(gap, allowed)
@@ -99,16 +153,18 @@ fn has_shape(run: Span, pattern: Pattern) -> Bool {
 }
 
 // Returns none if a clue rules the match out.
-fn score(run: Span, pattern: Pattern) -> Int? {
-  proved require run.end == run.first + pattern.parts.size
+fn score(run: Span, pattern: Pattern, locks: Locks?) -> Int? {
   claim (result is not none)
-    == every clue in pattern.clues { rules.allows(clue, run.regions, run.first, run.end) }
-  claim if result is some(points) { points == rules.points(pattern, run.regions, run.first) }
+    == every clue in pattern.clues { rules.allows(clue, locks, run.regions, run.first, run.end) }
+  claim if result is some(points) {
+    points == rules.points(pattern, locks, run.regions, run.first, run.end)
+  }
 
-  var total: Int = pattern.points
+  cuts = run.end - run.first - pattern.parts.size
+  var total: Int = pattern.points + cuts * (locks?.points else 0)
   for clue in pattern.clues {
-    applies = subject_of(clue, run) is some(subject) and subject.passes_all(clue.tests)
-    prove applies == rules.applies(clue, run.regions, run.first, run.end)
+    applies = subject_of(clue, run, locks) is some(subject) and subject.passes_all(clue.tests)
+    prove applies == rules.applies(clue, locks, run.regions, run.first, run.end)
     match clue.effect {
       :required => if not applies { return none }
       :forbidden => if applies { return none }
@@ -120,10 +176,10 @@ fn score(run: Span, pattern: Pattern) -> Int? {
 }
 
 // Returns none for a neighbor if no region touches the run on that side.
-fn subject_of(clue: Clue, run: Span) -> Span? {
+fn subject_of(clue: Clue, run: Span, locks: Locks?) -> Span? {
   match clue.subject {
     :run => run
-    :member(offset) => run.only(run.first + offset)
+    :member(offset) => run.member(offset, locks)
     :below => if run.first > 0 and run.gap_below() == 0 { run.only(run.first - 1) } else { none }
     :above => if run.end < run.regions.size and run.gap_above() == 0 {
       run.only(run.end)
@@ -145,6 +201,11 @@ fn stacks_in(run: Span, stacks: Stacks) -> Int {
 data Span { regions: [Region], first: Size, end: Size } where first < end <= regions.size
 
 fn Span.only(self, at: Size) -> Span { Span { regions: @regions, first: at, end: at + 1 } }
+
+fn Span.member(self, offset: Size, locks: Locks?) -> Span {
+  first = edge(locks, @regions, @first, offset)
+  Span { regions: @regions, first, end: edge(locks, @regions, @first, offset + 1) }
+}
 
 fn Span.members(self) -> [Region] { @regions[@first..@end] }
 

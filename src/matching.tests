@@ -66,3 +66,26 @@ test "clues add and take away points" {
     Match { pattern: 0, first: 1, end: 3, points: -10, stacks: 3 },
   ]
 }
+
+// Lists the runs that match, as in "0..2".
+fn runs(lines: Str, map: Str) -> Text {
+  matches_of(lines, map).map(found => "{found.first}..{found.end}").join(" ")
+}
+
+test "with `locks`, a region's pieces are tested together, and each cut adds points" {
+  lines = "stacks every 8K; region a perms=---p; region b size=16K..; +5 b size=24K"
+  map = "---p 4, rw-p 16 flag=nh, rw-p 4 flag=nh flag=lo, rw-p 4 flag=nh, rw-p 4 flag=nh"
+  whole = Match { pattern: 0, first: 0, end: 2, points: 10, stacks: 2 }
+  expect matches_of(lines, map) == [whole]
+  expect matches_of("{lines}; locks +100 nh", map)
+    == [whole, Match { pattern: 0, first: 0, end: 4, points: 215, stacks: 3 }]
+}
+
+test "a cut is between touching pieces that are alike, with a lock on one side or both" {
+  lines = "locks +1 nr within 1M; region a size=8K.."
+  key = "rw-p 4 flag=nr flag=lo"
+  expect runs(lines, "{key}, {key} flag=lf, {key} flag=dd, rw-p 4 flag=nr") == "0..4"
+  expect runs(lines, "at 1016, {key}, rw-p 4 flag=nr, {key}, rw-p 4 flag=nr") == "0..2 2..4"
+  other = each("gap 4, {key}", "r--p 4 flag=nr", "rw-p 4 flag=lo", "{key} label=[heap]")
+  expect runs(lines, "rw-p 4 flag=nr, {key}, {other}") == "0..2"
+}

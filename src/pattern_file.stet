@@ -2,7 +2,7 @@
 import ./labels
 import ./memory { Kib }
 import ./patterns {
-  Clue, Effect, Mask, Part, Parts, Pattern, Points, Range, Stacks, Step, Subject, Test,
+  Clue, Effect, Locks, Mask, Part, Parts, Pattern, Points, Range, Stacks, Step, Subject, Test,
 }
 
 pub data Invalid { line_number: Int, message: Text }
@@ -20,6 +20,7 @@ data Draft {
   parts: List<Part> = [],
   next_gap: List<Range>? = none,
   clues: List<Clue> = [],
+  locks: Locks? = none,
 }
 
 pub const builtin_text: Str = embed "builtin.patterns"
@@ -70,6 +71,7 @@ fn Draft.add(edit self, keyword: Str, words: [Str]) {
     "purpose" => set_once(edit @purpose, parse_purpose(value), keyword)
     "points" => set_once(edit @points, parse_points(value), keyword)
     "stacks" => set_once(edit @stacks, parse_stacks(words), keyword)
+    "locks" => set_once(edit @locks, parse_locks(words), keyword)
     "region" => @add_part(words[0], words[1..])
     "gap" => {
       if @parts.is_empty() { fail mistake("a gap must be between two regions") }
@@ -123,6 +125,7 @@ fn Draft.finish(self) -> Pattern {
     stacks: @stacks else :no_stack,
     parts: Parts.of(@parts) else fail mistake("this pattern has no `region` line"),
     clues: @clues,
+    locks: @locks,
   }
 }
 
@@ -145,6 +148,16 @@ fn parse_stacks(words: [Str]) -> Stacks {
     ["every", size] => :one_in_every(parse_step(size))
     else => fail mistake("expected `stacks 1` or `stacks every SIZE`")
   }
+}
+
+fn parse_locks(words: [Str]) -> Locks {
+  block: Step? = match words {
+    [_, _] => none
+    [_, _, "within", size] => parse_step(size)
+    else => fail mistake("expected `locks +N FLAG` or `locks +N FLAG within SIZE`")
+  }
+
+  Locks { points: parse_points(words[0]), flag: parse_flag(words[1]), block }
 }
 
 fn parse_test(word: Str) -> Test {

@@ -4,6 +4,7 @@ const sample = """
     purpose C# frames
     points 30
     stacks every 1M
+    locks +7 nr within 2M
     region fence perms=---p,r??p size=4K..64K
     gap 0,8K..
     region frames multiple=2M align=1G
@@ -23,6 +24,7 @@ test "reads every kind of line" {
   [frames, anything] = parse(sample) else panic("expected two patterns")
   expect (frames.name, frames.purpose, frames.points) == ("fenced frames", "C# frames", 30)
   expect frames.stacks == :one_in_every(1024)
+  expect frames.locks == Locks { points: 7, flag: "nr", block: 2048 }
   expect frames.parts == [
     Part {
       name: "fence",
@@ -85,6 +87,10 @@ test wrong_with {
   "points 2"                 => "`points` was already given"
   "color red"                => "no line begins with `color`"
   "stacks 2"                 => "expected `stacks 1` or `stacks every SIZE`"
+  "locks +5 nh"              => "accepted"
+  "locks +5 nh in 4K"        => "expected `locks +N FLAG` or `locks +N FLAG within SIZE`"
+  "locks nh +5"              => "expected points from -1000000 to 1000000, not `nh`"
+  "locks +5 huge"            => "expected a two-letter flag from VmFlags, not `huge`"
   "region r"                 => "the name `r` is taken"
   "region below"             => "the name `below` is taken"
   "region size=4K"           => "expected a name for the region before its tests"

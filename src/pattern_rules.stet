@@ -3,30 +3,65 @@
 import ./labels
 import ./matching { Match }
 import ./memory { Region }
-import ./patterns { Clue, Pattern, Range, Test }
+import ./patterns { Clue, Locks, Pattern, Range, Test }
 
-// The pattern fits this run of regions, with these points and this many stacks.
+// The pattern fits this run of regions, with these points and this many stacks. If it allows for
+// locks, the run may have cuts inside it, but doesn't begin at one.
 pub spec fn is_match(found: Match, regions: [Region], all_patterns: [Pattern]) -> Bool {
   pattern = all_patterns.get(found.pattern) else return false
-  found.end == found.first + pattern.parts.size
-    and fits(pattern, regions, found.first)
-    and found.points == points(pattern, regions, found.first)
-    and found.stacks == stacks(pattern, regions, found.first)
+  is_match_with(none, found, pattern, regions)
+    or (pattern.locks is some(locks)
+      and not is_cut(locks, regions, found.first)
+      and found.end > found.first + pattern.parts.size
+      and is_match_with(locks, found, pattern, regions))
 }
 
-pub spec fn fits(pattern: Pattern, regions: [Region], first: Int) -> Bool {
-  end = first + pattern.parts.size
-  0 <= first
+pub spec fn is_match_with(
+  locks: Locks?,
+  found: Match,
+  pattern: Pattern,
+  regions: [Region],
+) -> Bool {
+  (first, end) = (found.first, found.end)
+  end == edge(locks, regions, first, pattern.parts.size)
     and end <= regions.size
     and (every at in first..end { regions[at].label.is_empty() })
-    and has_shape(pattern, regions, first)
-    and every clue in pattern.clues { allows(clue, regions, first, end) }
+    and has_shape(pattern, locks, regions, first)
+    and (every clue in pattern.clues { allows(clue, locks, regions, first, end) })
+    and found.points == points(pattern, locks, regions, first, end)
+    and found.stacks == stacks(pattern, regions, first, end)
 }
 
-pub spec fn has_shape(pattern: Pattern, regions: [Region], first: Int) -> Bool {
+// A lock is what keeps the region `at` apart from the one before it.
+pub spec fn is_cut(locks: Locks, regions: [Region], at: Int) -> Bool {
+  lower = regions.get(at - 1) else return false
+  upper = regions.get(at) else return false
+  lower.end == upper.start
+    and lower.permissions == upper.permissions
+    and (lower.label.is_empty() and lower.flags.has(locks.flag))
+    and (upper.label.is_empty() and upper.flags.has(locks.flag))
+    and (lower.flags.has("lo") or upper.flags.has("lo"))
+    and if locks.block is some(size) { upper.start % size != 0 }
+}
+
+// The first place from the region `at` on that isn't a cut.
+pub spec fn past_cuts(locks: Locks, regions: [Region], at: Int) -> Int {
+  decreases regions.size - at
+
+  if is_cut(locks, regions, at) { past_cuts(locks, regions, at + 1) } else { at }
+}
+
+// Where a run's first `count` parts end. Each is one region, or with `locks`, all of its pieces.
+pub spec fn edge(locks: Locks?, regions: [Region], first: Int, count: Int) -> Int {
+  allowed = locks else return first + count
+  if count <= 0 { return first }
+  past_cuts(allowed, regions, edge(locks, regions, first, count - 1) + 1)
+}
+
+pub spec fn has_shape(pattern: Pattern, locks: Locks?, regions: [Region], first: Int) -> Bool {
   every offset, part in pattern.parts {
-    at = first + offset
-    passes_all(part.tests, regions, at, at + 1)
+    at = edge(locks, regions, first, offset)
+    passes_all(part.tests, regions, at, edge(locks, regions, first, offset + 1))
       and if part.gap is some(allowed) {
         is_within(gap_before(regions, at), allowed)
       } else {
@@ -35,35 +70,52 @@ pub spec fn has_shape(pattern: Pattern, regions: [Region], first: Int) -> Bool {
   }
 }
 
-pub spec fn allows(clue: Clue, regions: [Region], first: Int, end: Int) -> Bool {
+pub spec fn allows(clue: Clue, locks: Locks?, regions: [Region], first: Int, end: Int) -> Bool {
   match clue.effect {
-    :required => applies(clue, regions, first, end)
-    :forbidden => not applies(clue, regions, first, end)
+    :required => applies(clue, locks, regions, first, end)
+    :forbidden => not applies(clue, locks, regions, first, end)
     :worth(_) => true
   }
 }
 
-pub spec fn points(pattern: Pattern, regions: [Region], first: Int) -> Int {
+pub spec fn points(
+  pattern: Pattern,
+  locks: Locks?,
+  regions: [Region],
+  first: Int,
+  end: Int,
+) -> Int {
+  cuts = end - first - pattern.parts.size
   pattern.points
-    + pattern.clues.sum(clue => worth(clue, regions, first, first + pattern.parts.size))
+    + (if locks is some(allowed) { cuts * allowed.points } else { 0 })
+    + pattern.clues.sum(clue => worth(clue, locks, regions, first, end))
 }
 
-pub spec fn worth(clue: Clue, regions: [Region], first: Int, end: Int) -> Int {
-  if clue.effect is :worth(amount) and applies(clue, regions, first, end) { amount } else { 0 }
-}
-
-pub spec fn stacks(pattern: Pattern, regions: [Region], first: Int) -> Int {
-  match pattern.stacks {
-    :no_stack => 0
-    :one_stack => 1
-    :one_in_every(size) => mapped(members(regions, first, first + pattern.parts.size)) / size
+pub spec fn worth(clue: Clue, locks: Locks?, regions: [Region], first: Int, end: Int) -> Int {
+  if clue.effect is :worth(amount) and applies(clue, locks, regions, first, end) {
+    amount
+  } else {
+    0
   }
 }
 
-pub spec fn applies(clue: Clue, regions: [Region], first: Int, end: Int) -> Bool {
+pub spec fn stacks(pattern: Pattern, regions: [Region], first: Int, end: Int) -> Int {
+  match pattern.stacks {
+    :no_stack => 0
+    :one_stack => 1
+    :one_in_every(size) => mapped(members(regions, first, end)) / size
+  }
+}
+
+pub spec fn applies(clue: Clue, locks: Locks?, regions: [Region], first: Int, end: Int) -> Bool {
   match clue.subject {
     :run => passes_all(clue.tests, regions, first, end)
-    :member(offset) => passes_all(clue.tests, regions, first + offset, first + offset + 1)
+    :member(offset) => passes_all(
+      clue.tests,
+      regions,
+      edge(locks, regions, first, offset),
+      edge(locks, regions, first, offset + 1),
+    )
     :below => first > 0
       and gap_before(regions, first) == 0
       and passes_all(clue.tests, regions, first - 1, first)

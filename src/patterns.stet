@@ -9,6 +9,14 @@ pub data Pattern {
   stacks: Stacks = :no_stack,
   parts: Parts,
   clues: List<Clue> = [],
+  locks: Locks? = none,
+}
+
+// Lets a pattern also match a run whose regions have been cut into pieces by locking pages.
+pub data Locks {
+  points: Points,       // What each cut adds.
+  flag: Text,           // The pieces on both sides of a cut have this.
+  block: Step? = none,  // At a multiple of this, regions meet without a cut.
 }
 
 pub type Points = Int where -1_000_000 <= it <= 1_000_000

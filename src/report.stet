@@ -100,7 +100,9 @@ fn evidence(found: Analysis, at: Size, all_patterns: [Pattern]) -> Text {
   var text = "no match"
   if found.picks[at] is some(pick) {
     pattern = all_patterns[pick.pattern]
-    text = "{pattern.name} ({pattern.parts[at - pick.first].name}), {pick.points.with_noun("point", "points")}"
+    is_in_pieces = pick.end - pick.first > pattern.parts.size
+    role = if is_in_pieces { "split by locks" } else { pattern.parts[at - pick.first].name }
+    text = "{pattern.name} ({role}), {pick.points.with_noun("point", "points")}"
   }
 
   for rival in found.rivals[at] {
