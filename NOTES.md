@@ -45,6 +45,9 @@ None.
   row. Known names of thread stacks share a row, and count as stacks. Named shared memory stays in the
   row for shared memory.
 - A guard counts toward the purpose of what it guards. Unmapped gaps count toward nothing.
+- A guarded stack that locks have split is any that the built-in patterns know: one above its own guard
+  or a reservation, or with its guard inside. Pieces above a guard are always one stack. `--regions`
+  says "split by locks" for each piece, in place of a region's name.
 - A match that scores 0 or less loses to "unknown", unless the thread count lifts it.
 - A close call is a stretch of the map that can be read another way for at most 10 points. Stacks that
   change together may cost up to 10 each. If the count can't be met, the nearest reading is taken.

@@ -69,6 +69,13 @@ This is an idle Java program, with some rows left out. Amounts are in KiB.
   frame grabber's ring. If RESERVED comes to 1,024 KiB or more in those regions, a warning gives the
   amount. The numbers don't change, and the map can't say how much of it is in use. There's no warning
   for less, for a driver that sets neither flag, or for a map without VmFlags.
+- **Locked pages.** `mlock` splits a region. Touching `nr` pieces that would be a 64M arena but for
+  their locks are all "allocator pools", and `nh` pieces that would be a guarded stack are one stack.
+  REGIONS counts each piece. Of every two that meet, one has to be locked, and they need the same
+  permissions and no label. So pieces are read one by one if `mprotect` or a name split them, or after
+  a fork, which drops the locks. So are other kinds of pool, and stacks before Linux 6.7, which lack `nh`.
+- **Unusual stacks.** A stack with no guard or a very large one may be read as a buffer, and so may a
+  stack of over 1G. The only sign may be a mismatch with the thread count.
 - **Pages that are mapped twice.** A page that one process maps twice counts twice, as it does in the
   kernel's Rss. Some ring buffers do that, and so does Java's ZGC.
 
@@ -174,7 +181,7 @@ works out. **That it prints those answers correctly is only tested.**
   rest of what's mapped, and is never negative.
 - **Labels.** A region that the kernel labels gets its purpose from that label, and no match includes it.
 - **Matching.** Every run of unlabeled regions that fits a pattern is found, with the right points and
-  stacks, and no other run is.
+  stacks, and no other run is. That includes runs that locks have split, if the pattern allows for them.
 - **The reading.** The guesses all come from one reading: a set of matches that share no region. It has
   the highest score, or else it's nearer to the thread count than the top-scoring one that it replaced.
 - **The thread check.** It counts the guessed stacks, and the labeled ones once for each label. It finds

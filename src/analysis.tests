@@ -126,6 +126,28 @@ test "locks change no address's purpose, add no rival and keep the number of sta
   }
 }
 
+test "a lock at the edge of an arena or a stack doesn't draw in its neighbor" {
+  key = "rw-p 4 flag=lo"
+  buffer = "rw-p 300 flag=nr"
+  expect guesses("at 65236, {buffer}, {key} flag=nr, rw-p 65528 flag=nr, {key} flag=nr, {buffer}")
+    == "buffers pools pools pools buffers"
+  expect guesses("---p 4, rw-p 8188 flag=nh, {key} flag=nh, rw-p 300")
+    == "stacks stacks stacks buffers"
+}
+
+test "pieces above a guard are one stack, even at the size of one that has its guard inside" {
+  map = "---p 4, rw-p {each(1024, 2048, 8192)} flag=nh, rw-p 4 flag=nh flag=lo"
+  expect guesses(map) == "stacks stacks stacks"
+  expect verdict("{map}, ", 2) == :agrees
+}
+
+test "locked pieces that wouldn't be an arena or a guarded stack aren't taken for one" {
+  pieces = "rw-p 5000 flag=X, rw-p 4 flag=X flag=lo, rw-p 3188 flag=X"
+  expect guesses(pieces.replace("X", "nh")) == "buffers - buffers"
+  expect guesses("at 65536, {pieces.replace("X", "nr")}") == "buffers - buffers"
+  expect guesses("at 65536, {pieces.replace("X", "ac")}, rw-p 57344") == "buffers - buffers buffers"
+}
+
 test "allocator pools" {
   expect guesses("at 65536, rw-p 132 flag=nr, ---p 65404 flag=nr") == "pools pools"
   expect guesses("at 65536, rw-p 131072 rss=131072 flag=nr") == "pools"

@@ -40,11 +40,13 @@
 # ---- Thread stacks
 
 # A stack grows down toward its guard. Since Linux 6.7 it's marked nh. Before that it could merge
-# with a buffer above it, and lose its round size.
+# with a buffer above it, and lose its round size. Its cuts are worth more than those of the other
+# stacks, so that pieces above a guard are one stack, whatever they add up to.
 pattern guarded stack
   purpose thread stacks
   points 20
   stacks 1
+  locks +200 nh
   region guard perms=---p size=4K..64K
   region stack perms=rw?p size=16K..1G
   +30 stack flag=nh
@@ -59,6 +61,7 @@ pattern stack above a reservation
   purpose thread stacks
   points 18
   stacks 1
+  locks +150 nh
   region stack perms=rw-p size=1M,2M,8M used=..25%
   need below perms=---p size=68K..
   never stack flag=nr
@@ -70,24 +73,28 @@ pattern merged 8M stacks
   purpose thread stacks
   points 60
   stacks every 8196K
+  locks +150 nh
   region stacks perms=rw?p multiple=8196K flag=nh
 
 pattern merged 2M stacks
   purpose thread stacks
   points 60
   stacks every 2052K
+  locks +150 nh
   region stacks perms=rw?p multiple=2052K flag=nh
 
 pattern merged 1M stacks
   purpose thread stacks
   points 60
   stacks every 1028K
+  locks +150 nh
   region stacks perms=rw?p multiple=1028K flag=nh
 
 pattern stack with an inner guard
   purpose thread stacks
   points 45
   stacks 1
+  locks +150 nh
   region stack perms=rw?p size=16K.. flag=nh flag=gu
 
 pattern guard of a labeled stack
@@ -110,6 +117,7 @@ pattern split main stack
 pattern glibc arena
   purpose allocator pools
   points 70
+  locks +200 nr within 64M
   region open perms=rw-p align=64M
   region rest perms=---p size=..64M
   need run multiple=64M
@@ -118,6 +126,7 @@ pattern glibc arena
 pattern full glibc arena
   purpose allocator pools
   points 45
+  locks +200 nr within 64M
   region open perms=rw-p align=64M multiple=64M flag=nr
 
 # Go reserves 64M at a time, and opens it in steps of 4M.

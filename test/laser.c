@@ -6,6 +6,7 @@
 #include <stdlib.h>
 #include <string.h>
 #include <sys/mman.h>
+#include <sys/utsname.h>
 #include <unistd.h>
 
 enum { worker_count = 6, mib = 1 << 20 };
@@ -18,9 +19,29 @@ static void *map(size_t size, int protection, int sharing) {
   return mmap(NULL, size, protection, sharing | MAP_ANONYMOUS, -1, 0);
 }
 
+// Linux marks stacks nh since 6.7, if it has transparent huge pages. A split stack isn't known without.
+static int marks_stacks(void) {
+  struct utsname system;
+  int major, minor;
+  uname(&system);
+  sscanf(system.release, "%d.%d", &major, &minor);
+  return major * 100 + minor >= 607 && access("/sys/kernel/mm/transparent_hugepage", F_OK) == 0;
+}
+
 static void *work(void *unused) {
   tell(&unused, "thread stacks");
-  tell(memset(malloc(1000), 1, 1000), "allocator pools");
+  char *key = memset(malloc(1000), 1, 1000);
+  tell(key, "allocator pools");
+
+  // Some of the workers lock a key and a local variable, which splits their arenas and stacks.
+  static int started_count;
+  char locals[300000];
+  tell(locals, "thread stacks");
+  if (started_count++ % 3 == 0) {
+    mlock(key, 32);
+    if (marks_stacks()) mlock(locals, 32);
+  }
+
   sem_post(&started);
   for (;;) pause();
 }
