@@ -990,3 +990,13 @@ test "a thread's stack with a locked variable is still one stack" with scenarios
     expect output.stderr.contains("Stacks: 2 (1 labeled, 1 guessed). MISMATCH: 1 stack too few.")
   })
 }
+
+test "an interpreter's merged pools are a large buffer, with pools as a rival" with scenarios {
+  input = smaps_text("rw-p 256204 rss=251992, {main_stack}")
+  rows = "large buffers,guess,1,256204,4212,251992,0\nmain stack,kernel,1,132,120,12,0\n"
+  with_tool(() => {
+    output = run_command("--csv --threads 1", input: input)
+    expect (output.exit_code, output.stdout) == (0, csv_heading + rows)
+    expect output.stderr.contains("\nlarge buffers  allocator pools        1  256,204 ")
+  })
+}
