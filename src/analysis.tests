@@ -169,6 +169,34 @@ test "buffers, static data and what's left" {
   expect guesses("r--p 8 label=/lib/libc.so, rw-p 360") == "- buffers"
 }
 
+table Neighbor | map: Str {
+  nothing      | "gap 4"
+  guard        | "---p 4"
+  reservation  | "---p 1024"
+  library      | "rw-p 8 label=/lib/libc.so"
+  stack        | "---p 4, rw-p 300 rss=8"
+}
+
+type LargePages = Int where 4096 <= it <= 1 << 22
+type Percent = Int where 0 <= it <= 100
+type FewThreads = Int where 1 <= it <= 4
+
+test "a large buffer of 16M or more could be pools, unless it has guards around it" (
+  below: Neighbor,
+  above: Neighbor,
+  pages: LargePages,
+  used: Percent,
+  thread_count: FewThreads?,
+) {
+  map = "{below.map}, rw-p {4 * pages} rss={4 * (pages * used / 100)}, {above.map}"
+  found = analyze(sketch(map), pattern_file.builtin(), thread_count, 10)
+  at = found.entries.find_where(entry => entry.region.size() >= 16384) else panic("it's there")
+  is_fenced = below is :guard and above is :guard | :stack
+  if found.entries[at].guess == "large buffers" and not is_fenced {
+    expect found.rivals[at].any(rival => rival.purpose == "allocator pools")
+  }
+}
+
 test "a buffer doesn't take the guard of the stack above it" {
   expect guesses("---p 4, rw-p 5000 rss=5000, ---p 4, rw-p 8192") == "- buffers stacks stacks"
 }
