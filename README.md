@@ -74,6 +74,10 @@ This is an idle Java program, with some rows left out. Amounts are in KiB.
   REGIONS counts each piece. Of every two that meet, one has to be locked, and they need the same
   permissions and no label. So pieces are read one by one if `mprotect` or a name split them, or after
   a fork, which drops the locks. So are other kinds of pool, and stacks before Linux 6.7, which lack `nh`.
+- **Pools that look like a buffer.** The kernel can merge an allocator's chunks into one region of any
+  size. So a large buffer of 16M or more, without guards around it, has "allocator pools" as a rival,
+  even if it really is a buffer. A smaller one may be pools with no such rival, and a `--margin` below
+  10 can hide it.
 - **Unusual stacks.** A stack with no guard or a very large one may be read as a buffer, and so may a
   stack of over 1G. The only sign may be a mismatch with the thread count.
 - **Pages that are mapped twice.** A page that one process maps twice counts twice, as it does in the

@@ -197,6 +197,18 @@ test "a large buffer of 16M or more could be pools, unless it has guards around 
   }
 }
 
+fn rival_count(map: Str) -> Int {
+  analyze(sketch(map), pattern_file.builtin(), none, 10).rivals.sum(rivals => rivals.size)
+}
+
+test "pools are only a rival, and not for a smaller or a fenced buffer" {
+  expect guesses("rw-p 16388 rss={each(0, 16388)}") == "buffers"
+  expect rival_count("rw-p 16384 rss=16384") == 1
+  expect rival_count("rw-p 16380 rss={each(0, 16380)}") == 0
+  fenced = analyze(sketch("---p 4, rw-p 20004, ---p 4"), pattern_file.builtin(), none, 10)
+  expect fenced.rivals[1].all(rival => rival.purpose != "allocator pools")
+}
+
 test "a buffer doesn't take the guard of the stack above it" {
   expect guesses("---p 4, rw-p 5000 rss=5000, ---p 4, rw-p 8192") == "- buffers stacks stacks"
 }

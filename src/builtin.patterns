@@ -166,6 +166,13 @@ pattern whole megabytes
   points 18
   region chunks perms=rw-p multiple=1M
 
+# Such chunks can merge with a small neighbor, and then look just like a large buffer. This always
+# loses to that, by at most 10 points, so that it's shown as a rival.
+pattern merged chunks
+  purpose allocator pools
+  points 15
+  region chunks perms=rw-p size=16M..
+
 # ---- Generated code
 
 pattern code

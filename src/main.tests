@@ -762,9 +762,15 @@ test "--csv prints the table's rows, with plain numbers and no total" with scena
     main stack,kernel,1,132,120,12,0
 
     """
+  told = """
+    anonmap: Close rivals, and how many points their shapes score behind:
+    READ AS        COULD BE         REGIONS     MAPPED  RESERVED   RESIDENT  SWAPPED  BEHIND
+    large buffers  allocator pools        1  2,097,156   347,156  1,500,000  250,000      10
+
+    """
   with_tool(() => {
     write_file("a.map", map)
-    expect run_command("--csv a.map") == CommandResult { stdout: csv_heading + rows }
+    expect run_command("--csv a.map") == CommandResult { stdout: csv_heading + rows, stderr: told }
   })
 }
 
