@@ -1006,3 +1006,22 @@ test "an interpreter's merged pools are a large buffer, with pools as a rival" w
     expect output.stderr.contains("\nlarge buffers  allocator pools        1  256,204 ")
   })
 }
+
+test "the pieces of the main stack, above and below its label, are main stack" with scenarios {
+  locked = "rw-p 4 rss=4 flag=gd, rw-p 4 rss=4 flag=gd flag=lo label=[stack], "
+    + "rw-p 812 rss=812 flag=gd"
+  locked_rows = "main stack,guess,2,816,0,816,0\nmain stack,kernel,1,4,0,4,0\n"
+  protected = "rw-p 300 rss=200 flag=gd, gap 4096, rw-p 4036 rss=4036 flag=gd, "
+    + "---p 4 rss=4 flag=gd, rw-p 68 rss=68 flag=gd label=[stack]"
+  protected_rows = """
+    main stack,guess,2,4040,0,4040,0
+    large buffers,guess,1,300,100,200,0
+    main stack,kernel,1,68,0,68,0
+
+    """
+  (map, rows) = each((locked, locked_rows), (protected, protected_rows))
+  with_tool(() => {
+    expect run_command("--csv --threads 1", input: smaps_text(map))
+      == CommandResult { stdout: csv_heading + rows }
+  })
+}
