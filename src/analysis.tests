@@ -34,21 +34,43 @@ table Access | letters: Str {
   writable   | "rw-p"
   read_only  | "r--p"
   runnable   | "rwxp"
+  no_access  | "---p"
+  write_only | "-w-p"
+}
+
+table Marks | words: Str {
+  plain     | ""
+  locked    | "flag=lo"
+  nh        | "flag=nh"
+  nh_locked | "flag=nh flag=lo"
+  nr_locked | "flag=nr flag=lo"
+  named     | "label=[anon:key]"
 }
 
 type StackPages = Int where 1 <= it <= 4096
-data StackPiece { access: Access, pages: StackPages, is_full: Bool }
-type StackPieces = List<StackPiece> where 1 <= it.size <= 6
+data StackPiece { access: Access, pages: StackPages, is_full: Bool, marks: Marks }
+type StackPieces = List<StackPiece> where it.size <= 6
 
-test "however the main stack is split, it's all stack, and one thread's" (pieces: StackPieces) {
-  var map = "at 65536"
-  for piece in pieces {
-    size = 4 * piece.pages
-    map.add(", {piece.access.letters} {size} rss={if piece.is_full { size } else { 4 }} flag=gd")
+fn StackPiece.text(self) -> Text {
+  size = 4 * @pages
+  "{@access.letters} {size} rss={if @is_full { size } else { 4 }} flag=gd {@marks.words}"
+}
+
+// The guard and the reservation at the ends would each make another pattern fit.
+test "however the main stack is split, it's all stack, and one thread's" (
+  below: StackPieces,
+  above: StackPieces,
+) {
+  pieces = below.map(piece => piece.text())
+    + ["rw-p 132 flag=gd label=[stack]"]
+    + above.map(piece => piece.text())
+  map = "at 65532, ---p 4, {pieces.join(", ")}, ---p 1024"
+  found = analyze(sketch(map), pattern_file.builtin(), 1, 10)
+  for entry in found.entries {
+    is_piece = entry.region.flags.has("gd") and entry.region.label.is_empty()
+    expect (entry.guess == "main stack") == is_piece
   }
 
-  found = analyze(sketch("{map}, rw-p 132 flag=gd label=[stack]"), pattern_file.builtin(), 1, 10)
-  expect found.entries[..pieces.size].all(entry => entry.guess == "main stack")
   expect found.thread_check == threads.Check { threads: 1, labeled: 1, guessed: 0, by_shape: 0 }
 }
 
