@@ -74,6 +74,9 @@ This is an idle Java program, with some rows left out. Amounts are in KiB.
   REGIONS counts each piece. Of every two that meet, one has to be locked, and they need the same
   permissions and no label. So pieces are read one by one if `mprotect` or a name split them, or after
   a fork, which drops the locks. So are other kinds of pool, and stacks before Linux 6.7, which lack `nh`.
+- **The main stack.** Only one piece of a split main stack has the label. Every unlabeled `gd` region
+  that's joined to it through touching `gd` regions is "main stack" too, whatever its permissions, in a
+  row of its own as a guess. A gap ends that, so a piece beyond an unmapped page may be read as a buffer.
 - **Pools that look like a buffer.** The kernel can merge an allocator's chunks into one region of any
   size. So a large buffer of 16M or more, without guards around it, has "allocator pools" as a rival,
   even if it really is a buffer. A smaller one may be pools with no such rival, and a `--margin` below
@@ -82,6 +85,9 @@ This is an idle Java program, with some rows left out. Amounts are in KiB.
   stack of over 1G. The only sign may be a mismatch with the thread count.
 - **Pages that are mapped twice.** A page that one process maps twice counts twice, as it does in the
   kernel's Rss. Some ring buffers do that, and so does Java's ZGC.
+
+The rules for locked pages, pools and the main stack are in the built-in patterns, and all but the one
+for pools need VmFlags. A pattern file that was printed before they were added doesn't have them.
 
 ## Hunting a leak
 
@@ -185,7 +191,8 @@ works out. **That it prints those answers correctly is only tested.**
   rest of what's mapped, and is never negative.
 - **Labels.** A region that the kernel labels gets its purpose from that label, and no match includes it.
 - **Matching.** Every run of unlabeled regions that fits a pattern is found, with the right points and
-  stacks, and no other run is. That includes runs that locks have split, if the pattern allows for them.
+  stacks, and no other run is. That includes runs that locks have split, if the pattern allows for them, and
+  telling which regions are joined to `[stack]`.
 - **The reading.** The guesses all come from one reading: a set of matches that share no region. It has
   the highest score, or else it's nearer to the thread count than the top-scoring one that it replaced.
 - **The thread check.** It counts the guessed stacks, and the labeled ones once for each label. It finds

@@ -26,6 +26,7 @@
 #   label=file       a neighbor's label: file, shared, huge_pages, heap, main_stack, thread_stack,
 #                    named, kernel or none
 #   gap-below=1M..   the unmapped space before it, and gap-above for the space after
+#   joined=[stack]   it's marked gd, and reaches [stack] through touching regions that are too
 #
 # A cut is where two unlabeled regions touch that have the same permissions and both have FLAG, and at
 # least one is locked (lo). With `locks +N FLAG within SIZE`, there's none at a multiple of SIZE. All
@@ -104,7 +105,13 @@ pattern guard of a labeled stack
   need above label=thread_stack
 
 # Locking or protecting part of the main stack splits it, and only one piece keeps the label. They're
-# all marked gd, for growing down.
+# all marked gd, for growing down. That's certain, so no other pattern should outscore it.
+pattern joined to the main stack
+  purpose main stack
+  points 1000000
+  region piece joined=[stack]
+
+# A hole in the main stack, or a map that's cut short, leaves pieces that don't reach the label.
 pattern split main stack
   purpose main stack
   points 60

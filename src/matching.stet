@@ -1,5 +1,6 @@
 // Finds every run of regions that a pattern fits, and scores it. The matches may overlap.
 import ./labels
+import ./main_stack
 import ./memory { Permissions, Region }
 import ./pattern_rules as rules
 import ./patterns { Clue, Locks, Mask, Pattern, Range, Stacks, Test }
@@ -37,10 +38,17 @@ pub fn find_all(regions: [Region], all_patterns: [Pattern]) -> List<List<Match>>
     every found in starting_here { has_no_label(regions, found) }
   }
 
-  List.filled_by(regions.size, first => matches_at(regions, first, all_patterns))
+  joined = main_stack.mark_joined(regions)
+  List.filled_by(regions.size, first => matches_at(regions, joined, first, all_patterns))
 }
 
-fn matches_at(regions: [Region], first: Size, all_patterns: [Pattern]) -> List<Match> {
+fn matches_at(
+  regions: [Region],
+  joined: [Bool],
+  first: Size,
+  all_patterns: [Pattern],
+) -> List<Match> {
+  proved require main_stack.are_marked(joined, regions)
   claim every found in result { found.first == first and found.end <= regions.size }
   claim every found in result { has_no_label(regions, found) }
   claim every found in result { rules.is_match(found, regions, all_patterns) }
@@ -58,13 +66,13 @@ fn matches_at(regions: [Region], first: Size, all_patterns: [Pattern]) -> List<M
       }
     }
 
-    if match_with(none, regions, first, index, pattern) is some(whole) { found.push(whole) }
+    if match_with(none, regions, joined, first, index, pattern) is some(whole) { found.push(whole) }
 
     // A run begins with its first piece, which also keeps the work in proportion to the map.
     if pattern.locks is some(locks)
         and not is_cut(locks, regions, first)
         and edge(locks, regions, first, pattern.parts.size) > first + pattern.parts.size
-        and match_with(locks, regions, first, index, pattern) is some(in_pieces) {
+        and match_with(locks, regions, joined, first, index, pattern) is some(in_pieces) {
       found.push(in_pieces)
     }
   }
@@ -76,10 +84,12 @@ fn matches_at(regions: [Region], first: Size, all_patterns: [Pattern]) -> List<M
 fn match_with(
   locks: Locks?,
   regions: [Region],
+  joined: [Bool],
   first: Size,
   index: Size,
   pattern: Pattern,
 ) -> Match? {
+  proved require main_stack.are_marked(joined, regions)
   claim every each: Match {
     (result == each)
       == (each.first == first
@@ -90,7 +100,7 @@ fn match_with(
   end = edge(locks, regions, first, pattern.parts.size)
   if end > regions.size or not is_unlabeled(regions, first, end) { return none }
 
-  run = Span { regions, first, end }
+  run = Span { regions, joined, first, end }
   if not has_shape(run, pattern, locks) { return none }
 
   points = try score(run, pattern, locks)
@@ -198,13 +208,15 @@ fn stacks_in(run: Span, stacks: Stacks) -> Int {
 }
 
 // The regions `first..end` of a whole map.
-data Span { regions: [Region], first: Size, end: Size } where first < end <= regions.size
+type Span { regions: [Region], joined: [Bool], first: Size, end: Size }
+  where first < end <= regions.size
+  claim main_stack.are_marked(@joined, @regions)
 
-fn Span.only(self, at: Size) -> Span { Span { regions: @regions, first: at, end: at + 1 } }
+fn Span.only(self, at: Size) -> Span { Span { ..self, first: at, end: at + 1 } }
 
 fn Span.member(self, offset: Size, locks: Locks?) -> Span {
   first = edge(locks, @regions, @first, offset)
-  Span { regions: @regions, first, end: edge(locks, @regions, @first, offset + 1) }
+  Span { ..self, first, end: edge(locks, @regions, @first, offset + 1) }
 }
 
 fn Span.members(self) -> [Region] { @regions[@first..@end] }
@@ -240,6 +252,7 @@ fn Span.passes(self, condition: Test) -> Bool {
     :label(kinds) => members.all(region => kinds.has(labels.kind_of(region.label)))
     :gap_below(ranges) => is_within(@gap_below(), ranges)
     :gap_above(ranges) => is_within(@gap_above(), ranges)
+    :joined_to_stack => every at in @first..@end { @joined[at] }
   }
 }
 

@@ -53,6 +53,17 @@ test "a neighbor has to touch the run" {
   expect starts("region a; never below label=file", map) == "0 4"
 }
 
+test "a region is joined to the stack just if gd regions lead there, with no gap" {
+  (piece, stack) = ("rw-p 4 flag=gd", "rw-p 4 label=[stack]")
+  lines = "region a joined=[stack]"
+  expect starts(lines, "{piece}, {piece} label=[anon:a], {piece}, {stack}, {piece}, {piece}")
+    == "0 2 4 5"
+
+  barrier = each("gap 4, r--p 4 flag=gd label=/a, gap 4", "rw-p 4", "rw-p 4 label=[heap]")
+  expect starts(lines, "{piece}, {barrier}, {piece}, {stack}, {piece}, {barrier}, {piece}") == "2 4"
+  expect starts(lines, "{piece}, {piece} label=[stack:7], {piece}") == ""
+}
+
 test "a test of the run covers all of its regions, and none of its gaps" {
   map = "---p 4 flag=nr, rw-p 12 flag=nr, gap 4, ---p 4, rw-p 8"
   expect starts("region a; gap 0..; region b; need run size=16K", map) == "0 1"

@@ -174,6 +174,11 @@ fn parse_test(word: Str) -> Test {
     "label" => :label(values.map(parse_label))
     "gap-below" => :gap_below(values.map(parse_sizes))
     "gap-above" => :gap_above(values.map(parse_sizes))
+    "joined" => if list == "[stack]" {
+      :joined_to_stack
+    } else {
+      fail mistake("expected joined=[stack]")
+    }
     else => fail mistake("there's no test named `{key}`")
   }
 }

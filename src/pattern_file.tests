@@ -107,6 +107,8 @@ test wrong_with {
   "need r used=101%"         => "expected a share from 0% to 100%, not `101%`"
   "need r perms=rw"          => "expected permissions such as rw-p or r??p, not `rw`"
   "need r flag=huge"         => "expected a two-letter flag from VmFlags, not `huge`"
+  "need r joined=[stack]"    => "accepted"
+  "need r joined=[heap]"     => "expected joined=[stack]"
   "need r label=libc"        => "there's no kind of label named `libc`"
 }
 

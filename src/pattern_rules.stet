@@ -152,7 +152,31 @@ pub spec fn passes(condition: Test, regions: [Region], first: Int, end: Int) -> 
     :label(kinds) => every region in run { kinds.has(labels.kind_of(region.label)) }
     :gap_below(ranges) => is_within(gap_before(regions, first), ranges)
     :gap_above(ranges) => is_within(gap_before(regions, end), ranges)
+    :joined_to_stack => every at in first..end { is_joined(regions, at) }
   }
+}
+
+// The region is marked gd, and joined to [stack] through touching regions that are too.
+pub spec fn is_joined(regions: [Region], at: Int) -> Bool {
+  is_above_stack(regions, at) or is_below_stack(regions, at)
+}
+
+pub spec fn is_above_stack(regions: [Region], at: Int) -> Bool {
+  decreases at
+
+  1 <= at < regions.size
+    and regions[at].flags.has("gd")
+    and gap_before(regions, at) == 0
+    and (regions[at - 1].label == "[stack]" or is_above_stack(regions, at - 1))
+}
+
+pub spec fn is_below_stack(regions: [Region], at: Int) -> Bool {
+  decreases regions.size - at
+
+  0 <= at < regions.size - 1
+    and regions[at].flags.has("gd")
+    and gap_before(regions, at + 1) == 0
+    and (regions[at + 1].label == "[stack]" or is_below_stack(regions, at + 1))
 }
 
 spec fn members(regions: [Region], first: Int, end: Int) -> [Region] {

@@ -52,6 +52,7 @@ pub type Test =
   | label(List<labels.Kind?>)
   | gap_below(List<Range>)
   | gap_above(List<Range>)
+  | joined_to_stack
 
 // Permissions in which '?' stands for either letter.
 pub type Mask = [u8; 4]
