@@ -108,7 +108,7 @@ fn match_with(
 }
 
 // Returns where a run's first `count` parts end.
-fn edge(locks: Locks?, regions: [Region], first: Size, count: Size) -> Size {
+inline fn edge(locks: Locks?, regions: [Region], first: Size, count: Size) -> Size {
   claim result == rules.edge(locks, regions, first, count)
 
   allowed = locks else return first + count
