@@ -183,16 +183,16 @@ works out. **That it prints those answers correctly is only tested.**
   - a `Threads:` line comes after the first line
   - the last line ends in neither a newline nor "kB"
 - **Warnings.** A map with no `[stack]` gets a warning. So does one in which drivers map 1,024 KiB or
-  more that's shown as reserved, with the right amount. So does a process's, unless it was compared with
-  a second look and passed. Taking the looks and comparing their addresses are only tested, and so are
-  the warnings' words, that each map of `--since` gets its own, and that there are no needless ones.
+  more that's shown as reserved, with the right amount. So does a process's, unless its regions passed
+  a comparison of addresses. That the comparison is right, and is with a second look, is only tested. So
+  are the warnings' words, that each map of `--since` gets its own, and that there are no needless ones.
 - **Totals.** Each region counts in exactly one row. A row's mapped, resident and swapped amounts are
   the sums of its regions', and the rows' mapped amounts add up to the whole map. What's reserved is the
   rest of what's mapped, and is never negative.
 - **Labels.** A region that the kernel labels gets its purpose from that label, and no match includes it.
 - **Matching.** Every run of unlabeled regions that fits a pattern is found, with the right points and
-  stacks, and no other run is. That includes runs that locks have split, if the pattern allows for them, and
-  telling which regions are joined to `[stack]`.
+  stacks, and no other run is. That includes runs that locks have split, if the pattern allows for
+  them, and telling which regions are joined to `[stack]`.
 - **The reading.** The guesses all come from one reading: a set of matches that share no region. It has
   the highest score, or else it's nearer to the thread count than the top-scoring one that it replaced.
 - **The thread check.** It counts the guessed stacks, and the labeled ones once for each label. It finds
@@ -227,6 +227,7 @@ Only tested:
   purposes, the order of rows, and telling different runs apart.
 - **A saved map's report** is the one that `--pid` would have given.
 - **The built-in patterns,** on shapes from real programs and on a live C program that knows the answers.
+  That includes what they make of generated locks, large buffers and pieces of the main stack.
   Swapped memory, and the Size of an old kernel's stack, are tested only on maps that the tests wrote.
 
 Checked as it runs: no region has more memory in use than its size, and no sum overflows.

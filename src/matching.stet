@@ -58,6 +58,7 @@ fn matches_at(
 
   var found = List<Match>()
   for index, pattern in all_patterns {
+    // Every match of the earlier patterns has been found.
     invariant every each: Match {
       if each.first == first
           and each.pattern < index
