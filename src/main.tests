@@ -1,26 +1,22 @@
 // These tests run the real main on a simulated machine.
 import system { FakeDisk, FakeLog }
 import server/scenarios { CommandResult, run_command, start_command, write_file }
+import ./end_to_end/samples { doubtful_map, may_be_cut, stack_at_top, tiny_map }
 import ./fake_process { FakeProcess, Status }
 import ./sketch { as_plain_map, sketch, smaps_text }
 
-const tiny_map = "00001000-00009000 rw-p 00000000 00:00 0\nRss: 4 kB\nSwap: 8 kB\n"
-
-const may_be_cut =
-  "anonmap: the map has no [stack], so it may be cut short and its totals too low\n"
-
-fn with_tool(scene: fn()) {
+pub fn with_tool(scene: fn()) {
   scenarios.run(main, autostart: false, files: [("tiny", tiny_map)], scene)
 }
 
 // Makes a process whose id is 41.
-fn write_process(map: Str, thread_count: Int) {
+pub fn write_process(map: Str, thread_count: Int) {
   write_file("/proc/41/smaps", map)
   write_file("/proc/41/maps", as_plain_map(map))
   write_file("/proc/41/status", "VmSize:\t16832 kB\nThreads:\t{thread_count}\n")
 }
 
-fn refused(message: Str) -> CommandResult {
+pub fn refused(message: Str) -> CommandResult {
   CommandResult { exit_code: 2, stderr: "anonmap: {message}\n" }
 }
 
@@ -81,10 +77,6 @@ test "the printed patterns can be edited and used" with scenarios {
     expect run_command("--patterns edited", input: input).stdout.contains("camera frames  guess")
   })
 }
-
-// The first stack is clear. The second has merged with a buffer, as on an older kernel.
-const doubtful_map =
-  "---p 4, rw-p 8192 rss=8, ---p 4, rw-p 8500 rss=316, gap 64, rw-p 132 rss=12 label=[stack]"
 
 fn says(arguments: Str, text: Str) -> Bool {
   run_command(arguments, input: smaps_text(doubtful_map)).stdout.contains(text)
@@ -317,14 +309,14 @@ test "a buffer that keeps moving is counted once, or else the user is warned" (s
 
 test "if the regions never hold still, each job is done as usual, with a warning" with scenarios {
   job = each("", "--csv", "--save", "--since old")
-  map = smaps_text("{Sight.twice.map}, {main_stack}")
+  map = smaps_text("{Sight.twice.map}, {stack_at_top}")
   with_tool(() => {
     write_file("old", map)
     write_process(map, 1)
     usual = run_command("--pid 41 {job}")
     expect (usual.exit_code, usual.stderr) == (0, "")
 
-    write_file("/proc/41/maps", as_plain_map(smaps_text("{Sight.above.map}, {main_stack}")))
+    write_file("/proc/41/maps", as_plain_map(smaps_text("{Sight.above.map}, {stack_at_top}")))
     expect run_command("--pid 41 {job}")
       == CommandResult { stdout: usual.stdout, stderr: "{may_have_moved}\n" }
   })
@@ -347,51 +339,6 @@ test "--save needs a process, and makes no report" with scenarios {
     expect run_command("--pid 41 --save {each("--regions", "--since tiny")}")
       == refused("--save can't be used with --since or --regions (see --help)")
     expect run_command("--pid 41 --save") == refused("process 41: no such process")
-  })
-}
-
-// The part of a comparison that comes before the changes.
-fn both_reports(arguments: Str, input: Str = "") -> Text {
-  run_command(arguments, input: input).stdout.cut_text("Change by purpose:\n").0
-}
-
-test "--since reports on each map as it would alone, with the options that apply to it"
-    with scenarios {
-  for_both = each("", "--margin 15", "--patterns mine")
-  for_newer = each("new", "new --threads 2", "new --regions", "--pid 41", "")
-  map = smaps_text(doubtful_map.replace("rss=316", "rss=400"))
-  with_tool(() => {
-    write_file("mine", "pattern frame\npurpose frames\npoints 5\nregion it perms=rw-p")
-    write_file("old", "Threads: 3\n{smaps_text(doubtful_map)}")
-    write_file("new", "Threads: 5\n{map}")
-    write_process(map, 4)
-    before = run_command("old {for_both}").stdout
-    now = run_command("{for_newer} {for_both}", input: map).stdout
-    expect both_reports("--since old {for_newer} {for_both}", map)
-      == "Before:\n{before}\nNow:\n{now}\n"
-  })
-}
-
-test "if either map is refused there's no report, and a refusal of OLD names it" with scenarios {
-  with_tool(() => {
-    write_file("monday.map", "Threads: 0\n{tiny_map}")
-    write_file("empty", "")
-    expect run_command("--since monday.map {each("tiny", "empty")}")
-      == refused("monday.map: line 1: expected a space, and then a thread count from 1 to 4194304")
-    expect run_command("--since absent tiny") == refused("absent: no such file or folder")
-    expect run_command("--since empty tiny") == refused("empty: the map has no regions")
-    expect run_command("--since tiny") == refused("standard input: the map has no regions")
-    expect run_command("--since tiny --pid 42") == refused("process 42: no such process")
-  })
-}
-
-test "a warning about OLD names it" with scenarios {
-  about_old = may_be_cut.replace("anonmap: ", "anonmap: tiny: ")
-  with_tool(() => {
-    write_file("whole", smaps_text(doubtful_map))
-    expect run_command("--since tiny whole").stderr == about_old
-    expect run_command("--since whole tiny").stderr == may_be_cut
-    expect run_command("--since tiny tiny").stderr == about_old + may_be_cut
   })
 }
 
@@ -521,228 +468,6 @@ test "a reader that goes away ends the tool with 141" with scenarios {
   })
 }
 
-const main_stack = "at {0x7ffc00000000 / 1024}, rw-p 132 rss=12 label=[stack]"
-
-test "--since shows a pool that grew, a new thread and a heap that shrank" with scenarios {
-  before = "Threads: 2\n" + smaps_text(
-    "at {0x555500000000 / 1024}, rw-p 1024 rss=900 label=[heap], "
-      + "at {0x7f0000000000 / 1024}, rw-p 132 rss=100, ---p 65404, gap 73732, ---p 4, "
-      + "rw-p 8192 rss=16, {main_stack}"
-  )
-  now = "Threads:\t3\n" + smaps_text(
-    "at {0x555500000000 / 1024}, rw-p 512 rss=400 label=[heap], "
-      + "at {0x7f0000000000 / 1024}, rw-p 20000 rss=18000 swap=1500, ---p 45536, gap 65536, "
-      + "---p 4, rw-p 8192 rss=8, ---p 4, rw-p 8192 rss=16, {main_stack}"
-  )
-  expected = """
-    Before:
-    PURPOSE          SOURCE  REGIONS  MAPPED  RESERVED  RESIDENT  SWAPPED
-    main heap        kernel        1   1,024       124       900        0
-    allocator pools  guess         2  65,536    65,436       100        0
-    thread stacks    guess         2   8,196     8,180        16        0
-    main stack       kernel        1     132       120        12        0
-    total (KiB)                    6  74,888    73,860     1,028        0
-
-    Of 73.1 MiB mapped, 1.0 MiB is in use (resident or swapped), and 72.1 MiB is only reserved.
-
-    Threads: 2. Stacks: 2 (1 labeled, 1 guessed). They agree.
-
-    No other reading comes close.
-
-    Now:
-    PURPOSE          SOURCE  REGIONS  MAPPED  RESERVED  RESIDENT  SWAPPED
-    allocator pools  guess         2  65,536    46,036    18,000    1,500
-    main heap        kernel        1     512       112       400        0
-    thread stacks    guess         4  16,392    16,368        24        0
-    main stack       kernel        1     132       120        12        0
-    total (KiB)                    8  82,572    62,636    18,436    1,500
-
-    Of 80.6 MiB mapped, 19.5 MiB is in use (resident or swapped), and 61.2 MiB is only reserved.
-
-    Threads: 3. Stacks: 3 (1 labeled, 2 guessed). They agree.
-
-    No other reading comes close.
-
-    Change by purpose:
-    PURPOSE          SOURCE  REGIONS  MAPPED  RESERVED  RESIDENT  SWAPPED   IN USE
-    allocator pools  guess         0       0   -19,400   +17,900   +1,500  +19,400
-    thread stacks    guess        +2  +8,196    +8,188        +8        0       +8
-    main heap        kernel        0    -512       -12      -500        0     -500
-    total (KiB)                   +2  +7,684   -11,224   +17,408   +1,500  +18,908
-
-    Where memory in use changed:
-    ADDRESSES                  WAS              IS               BEFORE     NOW   CHANGE
-    7f0000000000-7f0004000000  allocator pools  allocator pools     100  19,500  +19,400
-    555500000000-555500100000  main heap        main heap           900     400     -500
-    7f0008001000-7f0008801000  -                thread stacks         0       8       +8
-
-    No address changed its purpose.
-
-    """
-  with_tool(() => {
-    write_file("old.map", before)
-    write_file("new.map", now)
-    expect run_command("--since old.map new.map") == CommandResult { stdout: expected }
-  })
-}
-
-test "--since doesn't take swapping or reserving for growth" with scenarios {
-  before =
-    "Threads: 1\n" + smaps_text("at {0x7f0000000000 / 1024}, rw-p 5004 rss=5000, {main_stack}")
-  now = "Threads: 1\n" + smaps_text(
-    "at {0x7f0000000000 / 1024}, rw-p 5004 rss=1000 swap=4000, gap 126068, ---p 1048576, "
-      + "{main_stack}"
-  )
-  expected = """
-    Before:
-    PURPOSE        SOURCE  REGIONS  MAPPED  RESERVED  RESIDENT  SWAPPED
-    large buffers  guess         1   5,004         4     5,000        0
-    main stack     kernel        1     132       120        12        0
-    total (KiB)                  2   5,136       124     5,012        0
-
-    Of 5.0 MiB mapped, 4.9 MiB is in use (resident or swapped), and 124 KiB is only reserved.
-
-    Threads: 1. Stacks: 1 (1 labeled, 0 guessed). They agree.
-
-    No other reading comes close.
-
-    Now:
-    PURPOSE            SOURCE  REGIONS     MAPPED   RESERVED  RESIDENT  SWAPPED
-    large buffers      guess         1      5,004          4     1,000    4,000
-    main stack         kernel        1        132        120        12        0
-    bare reservations  guess         1  1,048,576  1,048,576         0        0
-    total (KiB)                      3  1,053,712  1,048,700     1,012    4,000
-
-    Of 1.0 GiB mapped, 4.9 MiB is in use (resident or swapped), and 1.0 GiB is only reserved.
-
-    Threads: 1. Stacks: 1 (1 labeled, 0 guessed). They agree.
-
-    No other reading comes close.
-
-    Change by purpose:
-    PURPOSE            SOURCE  REGIONS      MAPPED    RESERVED  RESIDENT  SWAPPED  IN USE
-    bare reservations  guess        +1  +1,048,576  +1,048,576         0        0       0
-    large buffers      guess         0           0           0    -4,000   +4,000       0
-    total (KiB)                     +1  +1,048,576  +1,048,576    -4,000   +4,000       0
-
-    Memory in use changed nowhere.
-
-    No address changed its purpose.
-
-    """
-  with_tool(() => {
-    write_file("old.map", before)
-    expect run_command("--since old.map", input: now) == CommandResult { stdout: expected }
-  })
-}
-
-test "--since tells a merge that changed a guess from memory that was freed" with scenarios {
-  before = smaps_text(
-    "at {0x7f0000000000 / 1024}, rw-p 4096 rss=1000, gap 4, rw-p 64 rss=64, "
-      + "rwxp 300 rss=200, {main_stack}"
-  )
-  now = smaps_text("at {0x7f0000000000 / 1024}, rw-p 4164 rss=1068, {main_stack}")
-  expected = """
-    Before:
-    PURPOSE         SOURCE  REGIONS  MAPPED  RESERVED  RESIDENT  SWAPPED
-    large buffers   guess         1   4,096     3,096     1,000        0
-    generated code  guess         1     300       100       200        0
-    unknown         -             1      64         0        64        0
-    main stack      kernel        1     132       120        12        0
-    total (KiB)                   4   4,592     3,316     1,276        0
-
-    Of 4.5 MiB mapped, 1.2 MiB is in use (resident or swapped), and 3.2 MiB is only reserved.
-
-    Threads: unknown. Stacks: 1 (1 labeled, 0 guessed). To check them, give --threads.
-
-    Close rivals, and how many points their shapes score behind:
-    READ AS        COULD BE         REGIONS  MAPPED  RESERVED  RESIDENT  SWAPPED  BEHIND
-    large buffers  allocator pools        1   4,096     3,096     1,000        0       2
-
-    Now:
-    PURPOSE        SOURCE  REGIONS  MAPPED  RESERVED  RESIDENT  SWAPPED
-    large buffers  guess         1   4,164     3,096     1,068        0
-    main stack     kernel        1     132       120        12        0
-    total (KiB)                  2   4,296     3,216     1,080        0
-
-    Of 4.2 MiB mapped, 1.1 MiB is in use (resident or swapped), and 3.1 MiB is only reserved.
-
-    Threads: unknown. Stacks: 1 (1 labeled, 0 guessed). To check them, give --threads.
-
-    No other reading comes close.
-
-    Change by purpose:
-    PURPOSE         SOURCE  REGIONS  MAPPED  RESERVED  RESIDENT  SWAPPED  IN USE
-    large buffers   guess         0     +68         0       +68        0     +68
-    unknown         -            -1     -64         0       -64        0     -64
-    generated code  guess        -1    -300      -100      -200        0    -200
-    total (KiB)                  -2    -296      -100      -196        0    -196
-
-    Where memory in use changed:
-    ADDRESSES                  WAS             IS             BEFORE    NOW  CHANGE
-    7f0000411000-7f000045c000  generated code  -                 200      0    -200
-    7f0000000000-7f0000411000  large buffers   large buffers   1,064  1,068      +4
-
-    Same addresses, another purpose:
-    WAS      IS             MAPPED
-    unknown  large buffers      64
-
-    """
-  with_tool(() => {
-    write_file("old.map", before)
-    write_file("new.map", now)
-    expect run_command("new.map --since old.map") == CommandResult { stdout: expected }
-  })
-}
-
-test "--since compares only the purposes of different runs" with scenarios {
-  before = "Threads: 3\n"
-    + smaps_text("at {0x7f0000000000 / 1024}, ---p 4, rw-p 8192 rss=16, {main_stack}")
-  now = "Threads: 9\n" + smaps_text(
-    "at {0x7f0008000000 / 1024}, ---p 4, rw-p 8192 rss=48, at {0x7ffd00000000 / 1024}, "
-      + "rw-p 132 rss=12 label=[stack]"
-  )
-  expected = """
-    Before:
-    PURPOSE        SOURCE  REGIONS  MAPPED  RESERVED  RESIDENT  SWAPPED
-    thread stacks  guess         2   8,196     8,180        16        0
-    main stack     kernel        1     132       120        12        0
-    total (KiB)                  3   8,328     8,300        28        0
-
-    Of 8.1 MiB mapped, 28 KiB is in use (resident or swapped), and 8.1 MiB is only reserved.
-
-    Threads: 3. Stacks: 2 (1 labeled, 1 guessed). MISMATCH: 1 stack too few.
-    A stack may be inside a pool or a buffer, as Go's are, or have a shape that no pattern has.
-
-    No other reading comes close.
-
-    Now:
-    PURPOSE        SOURCE  REGIONS  MAPPED  RESERVED  RESIDENT  SWAPPED
-    thread stacks  guess         2   8,196     8,148        48        0
-    main stack     kernel        1     132       120        12        0
-    total (KiB)                  3   8,328     8,268        60        0
-
-    Of 8.1 MiB mapped, 60 KiB is in use (resident or swapped), and 8.1 MiB is only reserved.
-
-    Threads: 2. Stacks: 2 (1 labeled, 1 guessed). They agree.
-
-    No other reading comes close.
-
-    Change by purpose:
-    PURPOSE        SOURCE  REGIONS  MAPPED  RESERVED  RESIDENT  SWAPPED  IN USE
-    thread stacks  guess         0       0       -32       +32        0     +32
-    total (KiB)                  0       0       -32       +32        0     +32
-
-    The maps are from different runs, so addresses aren't compared.
-
-    """
-  with_tool(() => {
-    write_file("old.map", before)
-    write_file("new.map", now)
-    expect run_command("--since old.map new.map --threads 2") == CommandResult { stdout: expected }
-  })
-}
-
 const csv_heading = "purpose,source,regions,mapped_kib,reserved_kib,resident_kib,swapped_kib\n"
 
 test "--csv prints the table's rows, with plain numbers and no total" with scenarios {
@@ -751,7 +476,7 @@ test "--csv prints the table's rows, with plain numbers and no total" with scena
       + "at {0x7f0000000000 / 1024}, rw-p 100 rss=80 swap=20, ---p 65436, gap 65536, "
       + "---p 4, rw-p 8192 rss=16 flag=nh, "
       + "at {0x7f0010000000 / 1024}, rw-p 2097156 rss=1500000 swap=250000, "
-      + "at {0x7f0100000000 / 1024}, r-xp 2000 rss=1200 label=/lib/libc.so.6, {main_stack}"
+      + "at {0x7f0100000000 / 1024}, r-xp 2000 rss=1200 label=/lib/libc.so.6, {stack_at_top}"
   )
   rows = """
     large buffers,guess,1,2097156,347156,1500000,250000
@@ -778,7 +503,7 @@ test "--csv quotes a label that has a comma or a double quote" with scenarios {
   map = smaps_text(
     "at {0x7f0000000000 / 1024}, rw-p 4096 rss=3000 label=FRAMES, gap 12288, "
       + "rw-p 2048 rss=1000 swap=24 label=CACHE, gap 14336, rw-p 64 rss=64 label=RING, "
-      + "gap 16320, r--p 8 rss=4, {main_stack}"
+      + "gap 16320, r--p 8 rss=4, {stack_at_top}"
   )
   input = map
     .replace("FRAMES", "[anon:frames, left]")
@@ -800,7 +525,7 @@ test "--csv quotes a label that has a comma or a double quote" with scenarios {
 test "--csv keeps labeled and guessed stacks apart" with scenarios {
   map = smaps_text(
     "at {0x7f0000000000 / 1024}, ---p 4, rw-p 8192 rss=40 label=[stack:71], "
-      + "at {0x7f0008000000 / 1024}, ---p 4, rw-p 8192 rss=16 swap=8 flag=nh, {main_stack}"
+      + "at {0x7f0008000000 / 1024}, ---p 4, rw-p 8192 rss=16 swap=8 flag=nh, {stack_at_top}"
   )
   rows = """
     thread stacks,kernel,1,8192,8152,40,0
@@ -826,7 +551,7 @@ test "--csv gives a pattern's purpose as the report spells it" with scenarios {
   )
   input = smaps_text(
     "at {0x7f0000000000 / 1024}, rw-p 24576 rss=12288 swap=4096, "
-      + "at {0x7f0010000000 / 1024}, ---p 1048576, {main_stack}"
+      + "at {0x7f0010000000 / 1024}, ---p 1048576, {stack_at_top}"
   )
   rows = """
     {field},guess,1,24576,8192,12288,4096
@@ -866,7 +591,7 @@ test "--csv can't be used with an option that prints something else" with scenar
 }
 
 test "--csv refuses and warns as the report does, with no heading after a refusal" with scenarios {
-  map = smaps_text("rw-p 1024 rss=900 label=[heap], {main_stack}")
+  map = smaps_text("rw-p 1024 rss=900 label=[heap], {stack_at_top}")
   with_tool(() => {
     for size in 0..=map.size {
       write_file("cut.map", map[..size])
@@ -908,7 +633,7 @@ fn drivers_warning(amount: Str, prefix: Str = "") -> Text {
 
 test "a driver's memory keeps its numbers, and comes with a warning" with scenarios {
   ring = "rw-s 65540 flag=pf flag=io label=anon_inode:[perf_event], gap 4, "
-    + "r--p 16 flag=pf flag=io label=[vvar], gap 4, ---p 4096, {main_stack}"
+    + "r--p 16 flag=pf flag=io label=[vvar], gap 4, ---p 4096, {stack_at_top}"
   ring_rows = """
     main stack,kernel,1,132,120,12,0
     kernel objects,kernel,2,65556,65556,0,0
@@ -916,7 +641,7 @@ test "a driver's memory keeps its numbers, and comes with a warning" with scenar
 
     """
   grabbers = "rw-s 600 flag=pf label=/dev/grabber0, gap 4, "
-    + "rw-s 524 rss=100 flag=io label=/dev/grabber1, {main_stack}"
+    + "rw-s 524 rss=100 flag=io label=/dev/grabber1, {stack_at_top}"
   grabber_rows = "mapped files,kernel,2,1124,1024,100,0\nmain stack,kernel,1,132,120,12,0\n"
   (map, rows, amount) = each((ring, ring_rows, "65,556"), (grabbers, grabber_rows, "1,024"))
   with_tool(() => {
@@ -940,12 +665,12 @@ test "every job warns just when drivers map 1,024 KiB that's shown as reserved" 
     if device.is_pf or device.is_io { by_drivers += 4 * device.reserved }
   }
 
-  text = smaps_text("{map}, {main_stack}")
+  text = smaps_text("{map}, {stack_at_top}")
   about_new = if by_drivers >= 1024 { drivers_warning(by_drivers.with_commas()) } else { "" }
   about_old = about_new.replace("anonmap: ", "anonmap: saved: ")
   with_tool(() => {
     write_file("saved", text)
-    write_file("plain", smaps_text(main_stack))
+    write_file("plain", smaps_text(stack_at_top))
     write_process(text, 1)
     for job in ["saved", "saved --csv", "--pid 41", "--pid 41 --save", "--since plain saved"] {
       output = run_command(job)
@@ -958,7 +683,7 @@ test "every job warns just when drivers map 1,024 KiB that's shown as reserved" 
 }
 
 test "drivers' 1,020 KiB gets no warning" with scenarios {
-  input = smaps_text("rw-s 1024 rss=4 flag=pf flag=io label=/dev/grabber, {main_stack}")
+  input = smaps_text("rw-s 1024 rss=4 flag=pf flag=io label=/dev/grabber, {stack_at_top}")
   with_tool(() => { expect run_command("", input: input).stderr == "" })
 }
 
@@ -974,15 +699,17 @@ test "an arena with locked pages is still a pool" with scenarios {
     (two_locks, "allocator pools,guess,6,65536,37520,28016,0\nlarge buffers,guess,1,5004,4,5000,0"),
   )
   with_tool(() => {
-    expect run_command("--csv --threads 1", input: smaps_text("{arena_start}, {map}, {main_stack}"))
-      == CommandResult { stdout: "{csv_heading}{rows}\nmain stack,kernel,1,132,120,12,0\n" }
+    expect run_command(
+      "--csv --threads 1",
+      input: smaps_text("{arena_start}, {map}, {stack_at_top}"),
+    ) == CommandResult { stdout: "{csv_heading}{rows}\nmain stack,kernel,1,132,120,12,0\n" }
   })
 }
 
 test "a thread's stack with a locked variable is still one stack" with scenarios {
   input = smaps_text(
     "---p 4 flag=nh, rw-p 7868 rss=4 flag=nh, rw-p 4 rss=4 flag=lo flag=nh, "
-      + "rw-p 320 rss=320 flag=nh, rw-p 300 rss=200, {main_stack}"
+      + "rw-p 320 rss=320 flag=nh, rw-p 300 rss=200, {stack_at_top}"
   )
   rows = """
     thread stacks,guess,4,8196,7868,328,0
@@ -998,7 +725,7 @@ test "a thread's stack with a locked variable is still one stack" with scenarios
 }
 
 test "an interpreter's merged pools are a large buffer, with pools as a rival" with scenarios {
-  input = smaps_text("rw-p 256204 rss=251992, {main_stack}")
+  input = smaps_text("rw-p 256204 rss=251992, {stack_at_top}")
   rows = "large buffers,guess,1,256204,4212,251992,0\nmain stack,kernel,1,132,120,12,0\n"
   with_tool(() => {
     output = run_command("--csv --threads 1", input: input)
