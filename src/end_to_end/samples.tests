@@ -12,3 +12,5 @@ pub const stack_at_top = "at {0x7ffc00000000 / 1024}, rw-p 132 rss=12 label=[sta
 
 pub const may_be_cut =
   "anonmap: the map has no [stack], so it may be cut short and its totals too low\n"
+
+pub const csv_heading = "purpose,source,regions,mapped_kib,reserved_kib,resident_kib,swapped_kib\n"
