@@ -81,7 +81,7 @@ fn read_map(file: cli.File?) -> SavedMap {
   saved
 }
 
-fn read_process(pid: live.Pid) -> live.Snapshot {
+pub fn read_process(pid: live.Pid) -> live.Snapshot {
   // If the regions or the thread count are in doubt, the user is told.
   claim if succeeds {
     last live.snapshot returned seen

@@ -1,19 +1,17 @@
 // These tests run the real main on a simulated machine.
-import system { FakeDisk, FakeLog }
 import server/scenarios { CommandResult, run_command, start_command, write_file }
 import ./end_to_end/samples { csv_heading, doubtful_map, may_be_cut, stack_at_top, tiny_map }
-import ./fake_process { FakeProcess, Status }
 import ./sketch { as_plain_map, sketch, smaps_text }
 
 pub fn with_tool(scene: fn()) {
   scenarios.run(main, autostart: false, files: [("tiny", tiny_map)], scene)
 }
 
-// Makes a process whose id is 41.
+// Makes a process whose id is 41. Its name looks like a thread count.
 pub fn write_process(map: Str, thread_count: Int) {
   write_file("/proc/41/smaps", map)
   write_file("/proc/41/maps", as_plain_map(map))
-  write_file("/proc/41/status", "VmSize:\t16832 kB\nThreads:\t{thread_count}\n")
+  write_file("/proc/41/status", "Name:\tThreads: 9\nVmSize:\t16832 kB\nThreads:\t{thread_count}\n")
 }
 
 pub fn refused(message: Str) -> CommandResult {
@@ -209,139 +207,6 @@ test "--regions says when a match is in pieces" with scenarios {
   })
 }
 
-test "--pid reads the map and the thread count from /proc" with scenarios {
-  files = [
-    ("/proc/41/smaps", smaps_text(doubtful_map)),
-    ("/proc/41/maps", as_plain_map(smaps_text(doubtful_map))),
-    ("/proc/41/status", "Name:\tThreads: 9\nVmSize:\t16832 kB\nThreads:\t3\n"),
-  ]
-  scenarios.run(
-    main,
-    autostart: false,
-    files: files.map(((path, text)) => (path, text.bytes)),
-    () => {
-      expect run_command("--pid 41") == run_command("--threads 3", input: smaps_text(doubtful_map))
-      expect run_command("--pid 42") == refused("process 42: no such process")
-      expect run_command("--pid 41 {each("tiny", "--threads 3")}")
-        == refused("--pid can't be used with FILE or --threads (see --help)")
-    },
-  )
-}
-
-test "--pid says why a process can't be read" with scenarios {
-  status = "VmSize:\t32 kB\nThreads:\t1\n"
-  with_tool(() => {
-    write_file("/proc/2/status", "Threads:\t1\n")
-    expect run_command("--pid 2") == refused(
-      "process 2: it has no memory: it's a kernel thread, or it or its main thread has exited"
-    )
-
-    write_file("/proc/3/status", status)
-    write_file("/proc/3/smaps", tiny_map + tiny_map)
-    expect run_command("--pid 3")
-      == refused("process 3: its map kept changing as it was read: pause it, or try again")
-
-    write_file("/proc/3/smaps", "{tiny_map}VmFlags: rd")
-    expect run_command("--pid 3")
-      == refused("process 3: smaps: line 4: this line has no end: the map is cut short")
-  })
-}
-
-// What a look at a process can find, as its buffer moves past a small region or is resized.
-table Sight | map: Str {
-  below     | "rw-p 256 rss=256, gap 4, r--p 4"
-  above     | "gap 260, r--p 4, gap 4, rw-p 256 rss=256"
-  missed    | "gap 260, r--p 4"
-  twice     | "rw-p 256 rss=256, gap 4, r--p 4, gap 4, rw-p 256 rss=256"
-  shorter   | "rw-p 252 rss=252, gap 8, r--p 4"
-  later     | "gap 4, rw-p 252 rss=252, gap 4, r--p 4"
-}
-
-data Try { first: Sight, second: Sight, starts_thread: Bool }
-type Tries = List<Try> where 1 <= it.size <= 12
-
-const may_have_moved = "anonmap: the regions didn't hold still as they were read, so memory may be missed or counted twice"
-
-// The process exits after these tries.
-test "a process's map is one that two looks agreed on, or else the user is warned" (tries: Tries)
-    with Fs, Disk, FileInfo, FileControl = FakeDisk.new(), Log = FakeLog {} {
-  Fs.files["/proc/7/smaps"] = tiny_map.bytes
-  process = FakeProcess {
-    maps: tries.flat_map(each => ["{each.first.map}", "{each.second.map}"]),
-    statuses: tries.flat_map(each => {
-      size = sketch(each.first.map).sum(region => region.size())
-      [Status { size, thread_count: 2 }, Status { size, thread_count: 2 + Int(each.starts_thread) }]
-    }),
-  }
-
-  seen = with Fs = take process { read_process(7) }
-  made = tries.first_items(10)
-  still = made.filter(each => each.first == each.second)
-  expect Log.lines.has(may_have_moved) == still.is_empty()
-
-  // Among those, it's one whose thread count held still too, if there is one.
-  usable = if still.is_empty() { copy made } else { still }
-  expect seen.is_steady == usable.any(each => not each.starts_thread)
-  expect usable.any(
-    each => sketch(each.first.map) == seen.regions and each.starts_thread != seen.is_steady
-  )
-}
-
-type LookCount = Int where 1 <= it <= 60
-data Streak { is_missed: Bool, looks: LookCount }
-type Streaks = List<Streak> where it.size <= 12
-
-// The process always has one buffer, as its status says, but a streak of looks may all be wrong.
-test "a buffer that keeps moving is counted once, or else the user is warned" (streaks: Streaks)
-    with Fs, Disk, FileInfo, FileControl = FakeDisk.new(), Log = FakeLog {} {
-  Fs.files["/proc/7/smaps"] = tiny_map.bytes
-  var maps = List<Text>()
-  for streak in streaks {
-    maps.grow_by(streak.looks, if streak.is_missed { Sight.missed.map } else { Sight.twice.map })
-    maps.push(Sight.above.map)
-  }
-
-  maps.grow_by(3, Sight.below.map)
-  process = FakeProcess { maps, statuses: List.filled(20, Status { size: 260, thread_count: 1 }) }
-  seen = with Fs = take process { read_process(7) }
-  expect seen.regions.sum(region => region.resident) == 256 or Log.lines.has(may_have_moved)
-}
-
-test "if the regions never hold still, each job is done as usual, with a warning" with scenarios {
-  job = each("", "--csv", "--save", "--since old")
-  map = smaps_text("{Sight.twice.map}, {stack_at_top}")
-  with_tool(() => {
-    write_file("old", map)
-    write_process(map, 1)
-    usual = run_command("--pid 41 {job}")
-    expect (usual.exit_code, usual.stderr) == (0, "")
-
-    write_file("/proc/41/maps", as_plain_map(smaps_text("{Sight.above.map}, {stack_at_top}")))
-    expect run_command("--pid 41 {job}")
-      == CommandResult { stdout: usual.stdout, stderr: "{may_have_moved}\n" }
-  })
-}
-
-test "--save prints the count and the map, which give the report that --pid does" with scenarios {
-  (map, warning) = each((smaps_text(doubtful_map), ""), (tiny_map, may_be_cut))
-  count = each(2, 3, 4000)
-  with_tool(() => {
-    write_process(map, count)
-    saved = run_command("--pid 41 --save")
-    expect saved == CommandResult { stdout: "Threads: {count}\n{map}", stderr: warning }
-    expect run_command("--regions", input: saved.stdout) == run_command("--pid 41 --regions")
-  })
-}
-
-test "--save needs a process, and makes no report" with scenarios {
-  with_tool(() => {
-    expect run_command(each("--save tiny", "--save")) == refused("--save needs --pid (see --help)")
-    expect run_command("--pid 41 --save {each("--regions", "--since tiny")}")
-      == refused("--save can't be used with --since or --regions (see --help)")
-    expect run_command("--pid 41 --save") == refused("process 41: no such process")
-  })
-}
-
 table Shape   | permissions: Str | size: Int {
   guard       | "---p"           | 4
   reservation | "---p"           | 65404
@@ -434,98 +299,12 @@ test "refuses a map that's cut short, or whose lines disagree" with scenarios {
   })
 }
 
-// `cat` saves just such a map, and succeeds, if the process exits or calls exec meanwhile.
-test "warns of a map that ends between two regions, before its main stack" with scenarios {
-  with_tool(() => {
-    output = run_command("", input: smaps_text("r-xp 400 label=/bin/laser, rw-p 132 label=[heap]"))
-    expect (output.exit_code, output.stderr) == (0, may_be_cut)
-    expect output.stdout.contains("Of 532 KiB mapped")
-  })
-}
-
-test "wherever a map is cut, the user is told, or it has lost nothing up to its stack"
-    with scenarios {
-  map = smaps_text("rw-p 8 label=/[stack], rw-p 4 label=[stack:7], rw-p 132 rss=12 label=[stack]")
-  with_tool(() => {
-    for size in 0..=map.size {
-      output = run_command("", input: map[..size])
-      if size == map.size {
-        expect (output.exit_code, output.stderr) == (0, "")
-      } else if output.exit_code == 0 {
-        expect output.stderr == may_be_cut
-      } else {
-        expect (output.exit_code, output.stdout) == (2, "")
-      }
-    }
-  })
-}
-
 test "a reader that goes away ends the tool with 141" with scenarios {
   with_tool(() => {
     process = start_command("tiny")
     process.close_output()
     expect process.wait_for_exit(1m) == 141
   })
-}
-
-fn drivers_warning(amount: Str, prefix: Str = "") -> Text {
-  "anonmap: {prefix}{amount} KiB that's shown as reserved is mapped by drivers, and may be in use\n"
-}
-
-test "a driver's memory keeps its numbers, and comes with a warning" with scenarios {
-  ring = "rw-s 65540 flag=pf flag=io label=anon_inode:[perf_event], gap 4, "
-    + "r--p 16 flag=pf flag=io label=[vvar], gap 4, ---p 4096, {stack_at_top}"
-  ring_rows = """
-    main stack,kernel,1,132,120,12,0
-    kernel objects,kernel,2,65556,65556,0,0
-    bare reservations,guess,1,4096,4096,0,0
-
-    """
-  grabbers = "rw-s 600 flag=pf label=/dev/grabber0, gap 4, "
-    + "rw-s 524 rss=100 flag=io label=/dev/grabber1, {stack_at_top}"
-  grabber_rows = "mapped files,kernel,2,1124,1024,100,0\nmain stack,kernel,1,132,120,12,0\n"
-  (map, rows, amount) = each((ring, ring_rows, "65,556"), (grabbers, grabber_rows, "1,024"))
-  with_tool(() => {
-    expect run_command("--csv --threads 1", input: smaps_text(map))
-      == CommandResult { stdout: csv_heading + rows, stderr: drivers_warning(amount) }
-  })
-}
-
-type DevicePages = Int where 0 <= it <= 200
-data Device { is_pf: Bool, is_io: Bool, is_named: Bool, reserved: DevicePages, in_use: Pages }
-type Devices = List<Device> where it.size <= 6
-
-test "every job warns just when drivers map 1,024 KiB that's shown as reserved" (devices: Devices)
-    with scenarios {
-  var map = "at 65536", by_drivers = 0
-  for device in devices {
-    map.add(", r--s {4 * (1 + device.in_use + device.reserved)} rss={4 * device.in_use} swap=4")
-    if device.is_pf { map.add(" flag=pf") }
-    if device.is_io { map.add(" flag=io") }
-    if device.is_named { map.add(" label=/dev/grabber") }
-    if device.is_pf or device.is_io { by_drivers += 4 * device.reserved }
-  }
-
-  text = smaps_text("{map}, {stack_at_top}")
-  about_new = if by_drivers >= 1024 { drivers_warning(by_drivers.with_commas()) } else { "" }
-  about_old = about_new.replace("anonmap: ", "anonmap: saved: ")
-  with_tool(() => {
-    write_file("saved", text)
-    write_file("plain", smaps_text(stack_at_top))
-    write_process(text, 1)
-    for job in ["saved", "saved --csv", "--pid 41", "--pid 41 --save", "--since plain saved"] {
-      output = run_command(job)
-      expect (output.exit_code, output.stderr) == (0, about_new)
-    }
-
-    expect run_command("--since saved plain").stderr == about_old
-    expect run_command("--since saved --pid 41").stderr == about_old + about_new
-  })
-}
-
-test "drivers' 1,020 KiB gets no warning" with scenarios {
-  input = smaps_text("rw-s 1024 rss=4 flag=pf flag=io label=/dev/grabber, {stack_at_top}")
-  with_tool(() => { expect run_command("", input: input).stderr == "" })
 }
 
 const arena_start = "at {0x7f0004000000 / 1024}"

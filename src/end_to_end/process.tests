@@ -1,0 +1,131 @@
+// Reading a running process with --pid, and saving its map with --save.
+import system { FakeDisk, FakeLog }
+import server/scenarios { CommandResult, run_command, write_file }
+import ../fake_process { FakeProcess, Status }
+import ../main { refused, with_tool, write_process }
+import ../sketch { as_plain_map, sketch, smaps_text }
+import ./samples { doubtful_map, may_be_cut, stack_at_top, tiny_map }
+
+test "--pid reads the map and the thread count from /proc" with scenarios {
+  with_tool(() => {
+    write_process(smaps_text(doubtful_map), 3)
+    expect run_command("--pid 41") == run_command("--threads 3", input: smaps_text(doubtful_map))
+    expect run_command("--pid 42") == refused("process 42: no such process")
+    expect run_command("--pid 41 {each("tiny", "--threads 3")}")
+      == refused("--pid can't be used with FILE or --threads (see --help)")
+  })
+}
+
+test "--pid says why a process can't be read" with scenarios {
+  status = "VmSize:\t32 kB\nThreads:\t1\n"
+  with_tool(() => {
+    write_file("/proc/2/status", "Threads:\t1\n")
+    expect run_command("--pid 2") == refused(
+      "process 2: it has no memory: it's a kernel thread, or it or its main thread has exited"
+    )
+
+    write_file("/proc/3/status", status)
+    write_file("/proc/3/smaps", tiny_map + tiny_map)
+    expect run_command("--pid 3")
+      == refused("process 3: its map kept changing as it was read: pause it, or try again")
+
+    write_file("/proc/3/smaps", "{tiny_map}VmFlags: rd")
+    expect run_command("--pid 3")
+      == refused("process 3: smaps: line 4: this line has no end: the map is cut short")
+  })
+}
+
+// What a look at a process can find, as its buffer moves past a small region or is resized.
+table Sight | map: Str {
+  below     | "rw-p 256 rss=256, gap 4, r--p 4"
+  above     | "gap 260, r--p 4, gap 4, rw-p 256 rss=256"
+  missed    | "gap 260, r--p 4"
+  twice     | "rw-p 256 rss=256, gap 4, r--p 4, gap 4, rw-p 256 rss=256"
+  shorter   | "rw-p 252 rss=252, gap 8, r--p 4"
+  later     | "gap 4, rw-p 252 rss=252, gap 4, r--p 4"
+}
+
+data Try { first: Sight, second: Sight, starts_thread: Bool }
+type Tries = List<Try> where 1 <= it.size <= 12
+
+const may_have_moved = "anonmap: the regions didn't hold still as they were read, so memory may be missed or counted twice"
+
+// The process exits after these tries.
+test "a process's map is one that two looks agreed on, or else the user is warned" (tries: Tries)
+    with Fs, Disk, FileInfo, FileControl = FakeDisk.new(), Log = FakeLog {} {
+  Fs.files["/proc/7/smaps"] = tiny_map.bytes
+  process = FakeProcess {
+    maps: tries.flat_map(each => ["{each.first.map}", "{each.second.map}"]),
+    statuses: tries.flat_map(each => {
+      size = sketch(each.first.map).sum(region => region.size())
+      [Status { size, thread_count: 2 }, Status { size, thread_count: 2 + Int(each.starts_thread) }]
+    }),
+  }
+
+  seen = with Fs = take process { main.read_process(7) }
+  made = tries.first_items(10)
+  still = made.filter(each => each.first == each.second)
+  expect Log.lines.has(may_have_moved) == still.is_empty()
+
+  // Among those, it's one whose thread count held still too, if there is one.
+  usable = if still.is_empty() { copy made } else { still }
+  expect seen.is_steady == usable.any(each => not each.starts_thread)
+  expect usable.any(
+    each => sketch(each.first.map) == seen.regions and each.starts_thread != seen.is_steady
+  )
+}
+
+type LookCount = Int where 1 <= it <= 60
+data Streak { is_missed: Bool, looks: LookCount }
+type Streaks = List<Streak> where it.size <= 12
+
+// The process always has one buffer, as its status says, but a streak of looks may all be wrong.
+test "a buffer that keeps moving is counted once, or else the user is warned" (streaks: Streaks)
+    with Fs, Disk, FileInfo, FileControl = FakeDisk.new(), Log = FakeLog {} {
+  Fs.files["/proc/7/smaps"] = tiny_map.bytes
+  var maps = List<Text>()
+  for streak in streaks {
+    maps.grow_by(streak.looks, if streak.is_missed { Sight.missed.map } else { Sight.twice.map })
+    maps.push(Sight.above.map)
+  }
+
+  maps.grow_by(3, Sight.below.map)
+  process = FakeProcess { maps, statuses: List.filled(20, Status { size: 260, thread_count: 1 }) }
+  seen = with Fs = take process { main.read_process(7) }
+  expect seen.regions.sum(region => region.resident) == 256 or Log.lines.has(may_have_moved)
+}
+
+test "if the regions never hold still, each job is done as usual, with a warning" with scenarios {
+  job = each("", "--csv", "--save", "--since old")
+  map = smaps_text("{Sight.twice.map}, {stack_at_top}")
+  with_tool(() => {
+    write_file("old", map)
+    write_process(map, 1)
+    usual = run_command("--pid 41 {job}")
+    expect (usual.exit_code, usual.stderr) == (0, "")
+
+    write_file("/proc/41/maps", as_plain_map(smaps_text("{Sight.above.map}, {stack_at_top}")))
+    expect run_command("--pid 41 {job}")
+      == CommandResult { stdout: usual.stdout, stderr: "{may_have_moved}\n" }
+  })
+}
+
+test "--save prints the count and the map, which give the report that --pid does" with scenarios {
+  (map, warning) = each((smaps_text(doubtful_map), ""), (tiny_map, may_be_cut))
+  count = each(2, 3, 4000)
+  with_tool(() => {
+    write_process(map, count)
+    saved = run_command("--pid 41 --save")
+    expect saved == CommandResult { stdout: "Threads: {count}\n{map}", stderr: warning }
+    expect run_command("--regions", input: saved.stdout) == run_command("--pid 41 --regions")
+  })
+}
+
+test "--save needs a process, and makes no report" with scenarios {
+  with_tool(() => {
+    expect run_command(each("--save tiny", "--save")) == refused("--save needs --pid (see --help)")
+    expect run_command("--pid 41 --save {each("--regions", "--since tiny")}")
+      == refused("--save can't be used with --since or --regions (see --help)")
+    expect run_command("--pid 41 --save") == refused("process 41: no such process")
+  })
+}
