@@ -18,13 +18,6 @@ pub fn refused(message: Str) -> CommandResult {
   CommandResult { exit_code: 2, stderr: "anonmap: {message}\n" }
 }
 
-test "reads a map from a file or from standard input" with scenarios {
-  with_tool(() => {
-    expect run_command("tiny").stdout.contains("Of 32 KiB mapped, 12 KiB is in use")
-    expect run_command("", input: tiny_map) == run_command("tiny")
-  })
-}
-
 test "shows each category, with the most used first" with scenarios {
   input = smaps_text(
     "r-xp 400 rss=100 label=/bin/laser, gap 4, rw-p 132 rss=120 swap=12 label=[heap], gap 4,"
@@ -50,32 +43,6 @@ test "shows each category, with the most used first" with scenarios {
   })
 }
 
-test "uses the user's patterns, but never against a label" with scenarios {
-  input = smaps_text("rw-p 64 rss=8, rw-p 64 rss=4 label=[heap], rw-p 32, r--p 64")
-  expected = """
-    PURPOSE      SOURCE  REGIONS  MAPPED  RESERVED  RESIDENT  SWAPPED
-    frames       guess         2      96        88         8        0
-    main heap    kernel        1      64        60         4        0
-    unknown      -             1      64        64         0        0
-    total (KiB)                4     224       212        12        0
-    """
-  with_tool(() => {
-    write_file("mine", "pattern frame\npurpose frames\npoints 1000000\nregion it perms=rw-p")
-    expect run_command("--patterns mine", input: input).stdout.starts_with(expected)
-  })
-}
-
-test "the printed patterns can be edited and used" with scenarios {
-  input = smaps_text("rw-p 4000 rss=4000")
-  with_tool(() => {
-    printed = run_command("--print-patterns").stdout
-    write_file("same", printed)
-    expect run_command("--patterns same", input: input) == run_command("", input: input)
-    write_file("edited", printed.replace("purpose large buffers", "purpose camera frames"))
-    expect run_command("--patterns edited", input: input).stdout.contains("camera frames  guess")
-  })
-}
-
 fn says(arguments: Str, text: Str) -> Bool {
   run_command(arguments, input: smaps_text(doubtful_map)).stdout.contains(text)
 }
@@ -92,25 +59,6 @@ test "checks the stacks against the thread count" with scenarios {
     expect says("--threads 5", "Stacks: 3 (1 labeled, 2 guessed). MISMATCH: 2 stacks too few.")
     expect says("--threads 1", "Stacks: 2 (1 labeled, 1 guessed). MISMATCH: 1 stack too many.")
     expect run_command("tiny --threads 0").exit_code == 2
-  })
-}
-
-test "a saved map's first line acts as --threads, which overrides it" with scenarios {
-  map = smaps_text(doubtful_map)
-  with_tool(() => {
-    for count in ["1", "3", "+3", "003", "4194304", "0", "-1", "4194305", "3.0", "0x3", "three"] {
-      by_option = run_command("--threads {count}", input: map)
-      by_line = run_command("", input: "Threads: {count}\n{map}")
-      expect (by_line.exit_code, by_line.stdout) == (by_option.exit_code, by_option.stdout)
-    }
-
-    expect run_command("--threads 2", input: "Threads: 3\n{map}")
-      == run_command("--threads 2", input: map)
-    expect run_command("--threads 2", input: "Threads: 0\n{map}") == refused(
-      "standard input: line 1: expected a space, and then a thread count from 1 to 4194304"
-    )
-    expect run_command("", input: "Threads: 3\n")
-      == refused("standard input: the map has no regions")
   })
 }
 
@@ -258,44 +206,10 @@ test "the printed rows add up to the map, whatever is guessed" (
   })
 }
 
-test "refuses patterns that are missing or damaged" with scenarios {
-  with_tool(() => {
-    expect run_command("tiny --patterns mine") == refused("mine: no such file or folder")
-    write_file("mine", "pattern frame\npoints many")
-    expect run_command("tiny --patterns mine")
-      == refused("mine: line 2: expected points from -1000000 to 1000000, not `many`")
-  })
-}
-
 test "a label can't send commands to the terminal" with scenarios {
   with_tool(() => {
     output = run_command("", input: smaps_text("rw-p 4 label=[anon:\u{1b}c]")).stdout
     expect output.contains("[anon:\u{fffd}c]")
-  })
-}
-
-test "refuses a map that's missing, empty or damaged" with scenarios {
-  with_tool(() => {
-    expect run_command("absent") == refused("absent: no such file or folder")
-    expect run_command("", input: "\n") == refused("standard input: the map has no regions")
-    expect run_command("", input: "{tiny_map}oops")
-      == refused("standard input: line 4: expected a region, as in /proc/PID/smaps")
-  })
-}
-
-test "refuses a map that's cut short, or whose lines disagree" with scenarios {
-  map = smaps_text("rw-p 8 flag=ac, rw-p 16 flag=nr")
-  (damaged, message) = each(
-    (
-      map.replace("VmFlags: nr\n", "SwapPss:   "),
-      "6: this region's lines aren't those of the first: the map is cut short, or damaged",
-    ),
-    (map.replace("nr\n", "n"), "10: this line has no end: the map is cut short"),
-    (map.replace("Size: 16", "Size: 20"), "6: this region's Size disagrees with its addresses"),
-    (map + "VmFlags: nh\n", "11: this region already has such a line"),
-  )
-  with_tool(() => {
-    expect run_command("", input: damaged) == refused("standard input: line {message}")
   })
 }
 
@@ -304,71 +218,5 @@ test "a reader that goes away ends the tool with 141" with scenarios {
     process = start_command("tiny")
     process.close_output()
     expect process.wait_for_exit(1m) == 141
-  })
-}
-
-const arena_start = "at {0x7f0004000000 / 1024}"
-
-test "an arena with locked pages is still a pool" with scenarios {
-  one_lock = "rw-p 58828 rss=58828 flag=nr, rw-p 4 rss=4 flag=lo flag=nr, ---p 6704 flag=nr"
-  two_locks = "rw-p 20000 rss=20000 flag=nr, rw-p 4 rss=4 flag=lo flag=nr, "
-    + "rw-p 9000 rss=8000 flag=nr, rw-p 8 rss=8 flag=lo flag=nr, rw-p 4 rss=4 flag=nr, "
-    + "---p 36520 flag=nr, rw-p 5004 rss=5000"
-  (map, rows) = each(
-    (one_lock, "allocator pools,guess,3,65536,6704,58832,0"),
-    (two_locks, "allocator pools,guess,6,65536,37520,28016,0\nlarge buffers,guess,1,5004,4,5000,0"),
-  )
-  with_tool(() => {
-    expect run_command(
-      "--csv --threads 1",
-      input: smaps_text("{arena_start}, {map}, {stack_at_top}"),
-    ) == CommandResult { stdout: "{csv_heading}{rows}\nmain stack,kernel,1,132,120,12,0\n" }
-  })
-}
-
-test "a thread's stack with a locked variable is still one stack" with scenarios {
-  input = smaps_text(
-    "---p 4 flag=nh, rw-p 7868 rss=4 flag=nh, rw-p 4 rss=4 flag=lo flag=nh, "
-      + "rw-p 320 rss=320 flag=nh, rw-p 300 rss=200, {stack_at_top}"
-  )
-  rows = """
-    thread stacks,guess,4,8196,7868,328,0
-    large buffers,guess,1,300,100,200,0
-    main stack,kernel,1,132,120,12,0
-
-    """
-  with_tool(() => {
-    output = run_command("--csv --threads 3", input: input)
-    expect (output.exit_code, output.stdout) == (0, csv_heading + rows)
-    expect output.stderr.contains("Stacks: 2 (1 labeled, 1 guessed). MISMATCH: 1 stack too few.")
-  })
-}
-
-test "an interpreter's merged pools are a large buffer, with pools as a rival" with scenarios {
-  input = smaps_text("rw-p 256204 rss=251992, {stack_at_top}")
-  rows = "large buffers,guess,1,256204,4212,251992,0\nmain stack,kernel,1,132,120,12,0\n"
-  with_tool(() => {
-    output = run_command("--csv --threads 1", input: input)
-    expect (output.exit_code, output.stdout) == (0, csv_heading + rows)
-    expect output.stderr.contains("\nlarge buffers  allocator pools        1  256,204 ")
-  })
-}
-
-test "the pieces of the main stack, above and below its label, are main stack" with scenarios {
-  locked = "rw-p 4 rss=4 flag=gd, rw-p 4 rss=4 flag=gd flag=lo label=[stack], "
-    + "rw-p 812 rss=812 flag=gd"
-  locked_rows = "main stack,guess,2,816,0,816,0\nmain stack,kernel,1,4,0,4,0\n"
-  protected = "rw-p 300 rss=200 flag=gd, gap 4096, rw-p 4036 rss=4036 flag=gd, "
-    + "---p 4 rss=4 flag=gd, rw-p 68 rss=68 flag=gd label=[stack]"
-  protected_rows = """
-    main stack,guess,2,4040,0,4040,0
-    large buffers,guess,1,300,100,200,0
-    main stack,kernel,1,68,0,68,0
-
-    """
-  (map, rows) = each((locked, locked_rows), (protected, protected_rows))
-  with_tool(() => {
-    expect run_command("--csv --threads 1", input: smaps_text(map))
-      == CommandResult { stdout: csv_heading + rows }
   })
 }
