@@ -46,11 +46,6 @@ fn region_from(words: [Str], start: Int, size: Int) -> Region {
 // Writes the sketch as the kernel would.
 pub fn smaps_text(text: Str) -> Text { write(sketch(text)) }
 
-// Keeps just the first line of each region, as /proc/PID/maps does.
-pub fn as_plain_map(detailed: Str) -> Text {
-  detailed.lines().filter(line => line.contains(" 00:00 ")).map(line => "{line}\n").join("")
-}
-
 pub fn write(regions: [Region]) -> Text {
   var output = ""
   for region in regions {

@@ -1,6 +1,7 @@
 // The table for a spreadsheet, with --csv.
 import server/scenarios { CommandResult, run_command, write_file }
-import ../main { refused, with_tool, write_process }
+import ../fake_process { write_process }
+import ../main { refused, with_tool }
 import ../sketch { smaps_text }
 import ./samples { csv_heading, doubtful_map, stack_at_top, tiny_map }
 

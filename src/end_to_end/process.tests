@@ -1,9 +1,11 @@
 // Reading a running process with --pid, and saving its map with --save.
-import system { FakeDisk, FakeLog }
+import system { FakeLog }
 import server/scenarios { CommandResult, run_command, write_file }
-import ../fake_process { FakeProcess, Status }
-import ../main { refused, with_tool, write_process }
-import ../sketch { as_plain_map, sketch, smaps_text }
+import ../fake_process {
+  Attempt, FakeProcess, Look, disk_with_proc, fake_pid, status, write_process,
+}
+import ../main { refused, with_tool }
+import ../sketch { sketch, smaps_text }
 import ./samples { doubtful_map, may_be_cut, stack_at_top, tiny_map }
 
 test "--pid reads the map and the thread count from /proc" with scenarios {
@@ -17,21 +19,19 @@ test "--pid reads the map and the thread count from /proc" with scenarios {
 }
 
 test "--pid says why a process can't be read" with scenarios {
-  status = "VmSize:\t32 kB\nThreads:\t1\n"
   with_tool(() => {
-    write_file("/proc/2/status", "Threads:\t1\n")
-    expect run_command("--pid 2") == refused(
-      "process 2: it has no memory: it's a kernel thread, or it or its main thread has exited"
+    FakeProcess { statuses: ["Threads:\t1\n"] }.write_files()
+    expect run_command("--pid 41") == refused(
+      "process 41: it has no memory: it's a kernel thread, or it or its main thread has exited"
     )
 
-    write_file("/proc/3/status", status)
-    write_file("/proc/3/smaps", tiny_map + tiny_map)
-    expect run_command("--pid 3")
-      == refused("process 3: its map kept changing as it was read: pause it, or try again")
+    write_process(tiny_map + tiny_map, 1)
+    expect run_command("--pid 41")
+      == refused("process 41: its map kept changing as it was read: pause it, or try again")
 
-    write_file("/proc/3/smaps", "{tiny_map}VmFlags: rd")
-    expect run_command("--pid 3")
-      == refused("process 3: smaps: line 4: this line has no end: the map is cut short")
+    write_process("{tiny_map}VmFlags: rd", 1)
+    expect run_command("--pid 41")
+      == refused("process 41: smaps: line 4: this line has no end: the map is cut short")
   })
 }
 
@@ -52,17 +52,14 @@ const may_have_moved = "anonmap: the regions didn't hold still as they were read
 
 // The process exits after these tries.
 test "a process's map is one that two looks agreed on, or else the user is warned" (tries: Tries)
-    with Fs, Disk, FileInfo, FileControl = FakeDisk.new(), Log = FakeLog {} {
-  Fs.files["/proc/7/smaps"] = tiny_map.bytes
-  process = FakeProcess {
-    maps: tries.flat_map(each => ["{each.first.map}", "{each.second.map}"]),
-    statuses: tries.flat_map(each => {
-      size = sketch(each.first.map).sum(region => region.size())
-      [Status { size, thread_count: 2 }, Status { size, thread_count: 2 + Int(each.starts_thread) }]
-    }),
-  }
+    with Fs, Disk, FileInfo, FileControl = disk_with_proc(), Log = FakeLog {} {
+  process = FakeProcess(tries.map(each => Attempt {
+    map: smaps_text(each.first.map),
+    threads: (2, 2 + Int(each.starts_thread)),
+    later_looks: [smaps_text(each.second.map)],
+  }))
 
-  seen = with Fs = take process { main.read_process(7) }
+  seen = with Fs = take process { main.read_process(fake_pid) }
   made = tries.first_items(10)
   still = made.filter(each => each.first == each.second)
   expect Log.lines.has(may_have_moved) == still.is_empty()
@@ -81,8 +78,7 @@ type Streaks = List<Streak> where it.size <= 12
 
 // The process always has one buffer, as its status says, but a streak of looks may all be wrong.
 test "a buffer that keeps moving is counted once, or else the user is warned" (streaks: Streaks)
-    with Fs, Disk, FileInfo, FileControl = FakeDisk.new(), Log = FakeLog {} {
-  Fs.files["/proc/7/smaps"] = tiny_map.bytes
+    with Fs, Disk, FileInfo, FileControl = disk_with_proc(), Log = FakeLog {} {
   var maps = List<Text>()
   for streak in streaks {
     maps.grow_by(streak.looks, if streak.is_missed { Sight.missed.map } else { Sight.twice.map })
@@ -90,8 +86,9 @@ test "a buffer that keeps moving is counted once, or else the user is warned" (s
   }
 
   maps.grow_by(3, Sight.below.map)
-  process = FakeProcess { maps, statuses: List.filled(20, Status { size: 260, thread_count: 1 }) }
-  seen = with Fs = take process { main.read_process(7) }
+  looks = maps.map(map => Look { map: smaps_text(map) })
+  process = FakeProcess { statuses: List.filled(20, status("260 kB", 1)), looks }
+  seen = with Fs = take process { main.read_process(fake_pid) }
   expect seen.regions.sum(region => region.resident) == 256 or Log.lines.has(may_have_moved)
 }
 
@@ -104,7 +101,8 @@ test "if the regions never hold still, each job is done as usual, with a warning
     usual = run_command("--pid 41 {job}")
     expect (usual.exit_code, usual.stderr) == (0, "")
 
-    write_file("/proc/41/maps", as_plain_map(smaps_text("{Sight.above.map}, {stack_at_top}")))
+    moved = smaps_text("{Sight.above.map}, {stack_at_top}")
+    FakeProcess([Attempt { map, threads: (1, 1), later_looks: [moved] }]).write_files()
     expect run_command("--pid 41 {job}")
       == CommandResult { stdout: usual.stdout, stderr: "{may_have_moved}\n" }
   })

@@ -1,6 +1,7 @@
 // Comparing two maps with --since.
 import server/scenarios { CommandResult, run_command, write_file }
-import ../main { refused, with_tool, write_process }
+import ../fake_process { write_process }
+import ../main { refused, with_tool }
 import ../sketch { smaps_text }
 import ./samples { doubtful_map, may_be_cut, stack_at_top, tiny_map }
 

@@ -1,6 +1,7 @@
 // The warnings that any map can get, whatever the job. Those about a process are in process.tests.
 import server/scenarios { CommandResult, run_command, write_file }
-import ../main { with_tool, write_process }
+import ../fake_process { write_process }
+import ../main { with_tool }
 import ../sketch { smaps_text }
 import ./samples { csv_heading, may_be_cut, stack_at_top }
 
