@@ -27,7 +27,13 @@ test "stacks of other shapes" {
 // mlock or mprotect on a local variable splits the main stack, and Linux labels just one piece.
 test "the part of the main stack that's below a locked variable" {
   lower = "rw-p 2052 rss=2052 flag=gd, rw-p 12 rss=12 flag=gd flag=lo"
-  expect guesses("{lower}, rw-p 1020 rss=1020 flag=gd label=[stack]") == "stack stack -"
+  upper = "rw-p 1020 rss=1020 flag=gd"
+  expect guesses("{lower}, {upper} label=[stack]") == "stack stack -"
+
+  // Pieces that don't reach the label are left to the pattern "split main stack".
+  expect guesses("{lower}, {upper}") == "stack stack buffers"
+  expect guesses("{lower}, {upper}, gap 4, rw-p 132 flag=gd label=[stack]")
+    == "stack stack buffers -"
 }
 
 table Access | letters: Str {
@@ -71,6 +77,19 @@ test "however the main stack is split, it's all stack, and one thread's" (
     expect (entry.guess == "main stack") == is_piece
   }
 
+  expect found.thread_check == threads.Check { threads: 1, labeled: 1, guessed: 0, by_shape: 0 }
+}
+
+// The top piece has none above it, so its guess is left open.
+test "below a hole in the main stack, each readable piece under another is stack" (
+  pieces: StackPieces,
+) {
+  readable = pieces
+    .filter(piece => piece.access is :writable | :read_only | :runnable)
+    .map(piece => StackPiece { ..piece, marks: :plain }.text())
+  map = ["at 65536"] + readable + ["rw-p 4 flag=gd, gap 4, rw-p 132 flag=gd label=[stack]"]
+  found = analyze(sketch(map.join(", ")), pattern_file.builtin(), 1, 10)
+  expect found.entries[..readable.size].all(entry => entry.guess == "main stack")
   expect found.thread_check == threads.Check { threads: 1, labeled: 1, guessed: 0, by_shape: 0 }
 }
 

@@ -69,3 +69,19 @@ test "the pieces of the main stack, above and below its label, are main stack" w
       == CommandResult { stdout: csv_heading + rows }
   })
 }
+
+test "beyond a hole, a piece of the main stack needs another above it" with scenarios {
+  input = "Threads: 1\n" + smaps_text(
+    "at {0x7ffbffdb3000 / 1024}, rw-p 2052 rss=2052 flag=gd, rw-p 300 rss=200 flag=gd flag=lo, "
+      + "{stack_at_top} flag=gd"
+  )
+  rows = """
+    main stack,guess,1,2052,0,2052,0
+    large buffers,guess,1,300,100,200,0
+    main stack,kernel,1,132,120,12,0
+
+    """
+  with_tool(() => {
+    expect run_command("--csv", input: input) == CommandResult { stdout: csv_heading + rows }
+  })
+}
