@@ -85,3 +85,25 @@ test "beyond a hole, a piece of the main stack needs another above it" with scen
     expect run_command("--csv", input: input) == CommandResult { stdout: csv_heading + rows }
   })
 }
+
+test "a margin below 10 hides pools as a full buffer's rival" with scenarios {
+  input = smaps_text("rw-p 20004 rss=20000, gap 64, rw-p 16388 rss=100, {stack_at_top} flag=gd")
+  expected = """
+    PURPOSE        SOURCE  REGIONS  MAPPED  RESERVED  RESIDENT  SWAPPED
+    large buffers  guess         2  36,392    16,292    20,100        0
+    main stack     kernel        1     132       120        12        0
+    total (KiB)                  3  36,524    16,412    20,112        0
+
+    Of 35.7 MiB mapped, 19.6 MiB is in use (resident or swapped), and 16.0 MiB is only reserved.
+
+    Threads: unknown. Stacks: 1 (1 labeled, 0 guessed). To check them, give --threads.
+
+    Close rivals, and how many points their shapes score behind:
+    READ AS        COULD BE         REGIONS  MAPPED  RESERVED  RESIDENT  SWAPPED  BEHIND
+    large buffers  allocator pools        1  16,388    16,288       100        0       5
+
+    """
+  with_tool(() => {
+    expect run_command("--margin 9", input: input) == CommandResult { stdout: expected }
+  })
+}

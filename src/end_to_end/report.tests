@@ -3,7 +3,7 @@ import server/scenarios { CommandResult, run_command, write_file }
 import ../main { with_tool }
 import ../sketch { smaps_text }
 import ../threads
-import ./samples { doubtful_map, may_be_cut }
+import ./samples { doubtful_map, may_be_cut, stack_at_top }
 
 test "shows each category, with the most used first" with scenarios {
   input = smaps_text(
@@ -197,5 +197,69 @@ test "--regions says when a match is in pieces" with scenarios {
     write_file("mine", "pattern frame\npurpose frames\npoints 5\nlocks +20 nr\nregion it")
     output = run_command("--patterns mine --regions", input: input).stdout
     expect output.count("frames   frame (split by locks), 25 points\n") == 2
+  })
+}
+
+test "--regions lists a stack's locked pieces, and a piece of the main stack" with scenarios {
+  input = "Threads: 2\n" + smaps_text(
+    "---p 4 flag=nh, rw-p 7868 rss=4 flag=nh, rw-p 4 rss=4 flag=lo flag=nh, "
+      + "rw-p 320 rss=320 flag=nh, gap 64, r--p 8 rss=4, "
+      + "{stack_at_top} flag=gd, rw-p 8 rss=8 flag=gd"
+  )
+  expected = """
+    ADDRESSES                  PERMS  MAPPED  RESIDENT  SWAPPED  PURPOSE        EVIDENCE
+    7f0000001000-7f0000002000  ---p        4         0        0  thread stacks  guarded stack (split by locks), 475 points
+    7f0000002000-7f00007b1000  rw-p    7,868         4        0  thread stacks  guarded stack (split by locks), 475 points
+    7f00007b1000-7f00007b2000  rw-p        4         4        0  thread stacks  guarded stack (split by locks), 475 points
+    7f00007b2000-7f0000802000  rw-p      320       320        0  thread stacks  guarded stack (split by locks), 475 points
+    7f0000812000-7f0000814000  r--p        8         4        0  unknown        no match
+    7ffc00000000-7ffc00021000  rw-p      132        12        0  main stack     [stack]
+    7ffc00021000-7ffc00023000  rw-p        8         8        0  main stack     joined to the main stack (piece), 1,000,000 points
+
+    PURPOSE        SOURCE  REGIONS  MAPPED  RESERVED  RESIDENT  SWAPPED
+    thread stacks  guess         4   8,196     7,868       328        0
+    main stack     kernel        1     132       120        12        0
+    main stack     guess         1       8         0         8        0
+    unknown        -             1       8         4         4        0
+    total (KiB)                  7   8,344     7,992       352        0
+
+    Of 8.1 MiB mapped, 352 KiB is in use (resident or swapped), and 7.8 MiB is only reserved.
+
+    Threads: 2. Stacks: 2 (1 labeled, 1 guessed). They agree.
+
+    No other reading comes close.
+
+    """
+  with_tool(() => {
+    expect run_command("--regions", input: input) == CommandResult { stdout: expected }
+  })
+}
+
+test "--regions shows the rivals that the thread count outweighed" with scenarios {
+  input = smaps_text("---p 4, rw-p 300 rss=300, {stack_at_top} flag=gd")
+  expected = """
+    ADDRESSES                  PERMS  MAPPED  RESIDENT  SWAPPED  PURPOSE        EVIDENCE
+    7f0000001000-7f0000002000  ---p        4         0        0  thread stacks  guarded stack (guard), 20 points; or unknown, -5 behind
+    7f0000002000-7f000004d000  rw-p      300       300        0  thread stacks  guarded stack (stack), 20 points; or large buffers, -5 behind
+    7ffc00000000-7ffc00021000  rw-p      132        12        0  main stack     [stack]
+
+    PURPOSE        SOURCE  REGIONS  MAPPED  RESERVED  RESIDENT  SWAPPED
+    thread stacks  guess         2     304         4       300        0
+    main stack     kernel        1     132       120        12        0
+    total (KiB)                  3     436       124       312        0
+
+    Of 436 KiB mapped, 312 KiB is in use (resident or swapped), and 124 KiB is only reserved.
+
+    Threads: 2. Stacks: 2 (1 labeled, 1 guessed). They agree.
+    The thread count settled close calls: shapes alone would guess 0.
+
+    Close rivals, and how many points their shapes score behind:
+    READ AS        COULD BE       REGIONS  MAPPED  RESERVED  RESIDENT  SWAPPED  BEHIND
+    thread stacks  large buffers        1     300         0       300        0      -5
+    thread stacks  unknown              1       4         4         0        0      -5
+
+    """
+  with_tool(() => {
+    expect run_command("--regions --threads 2", input: input) == CommandResult { stdout: expected }
   })
 }

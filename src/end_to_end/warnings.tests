@@ -91,3 +91,47 @@ test "drivers' 1,020 KiB gets no warning" with scenarios {
   input = smaps_text("rw-s 1024 rss=4 flag=pf flag=io label=/dev/grabber, {stack_at_top}")
   with_tool(() => { expect run_command("", input: input).stderr == "" })
 }
+
+test "drivers' memory in the older map is warned of, and isn't a change in use" with scenarios {
+  grabber = "at {0x7f0000000000 / 1024}, rw-s 2048 flag=pf flag=io label=/dev/grabber0"
+  expected = """
+    Before:
+    PURPOSE       SOURCE  REGIONS  MAPPED  RESERVED  RESIDENT  SWAPPED
+    main stack    kernel        1     132       120        12        0
+    mapped files  kernel        1   2,048     2,048         0        0
+    total (KiB)                 2   2,180     2,168        12        0
+
+    Of 2.1 MiB mapped, 12 KiB is in use (resident or swapped), and 2.1 MiB is only reserved.
+
+    Threads: 1. Stacks: 1 (1 labeled, 0 guessed). They agree.
+
+    No other reading comes close.
+
+    Now:
+    PURPOSE      SOURCE  REGIONS  MAPPED  RESERVED  RESIDENT  SWAPPED
+    main stack   kernel        1     132       120        12        0
+    total (KiB)                1     132       120        12        0
+
+    Of 132 KiB mapped, 12 KiB is in use (resident or swapped), and 120 KiB is only reserved.
+
+    Threads: 1. Stacks: 1 (1 labeled, 0 guessed). They agree.
+
+    No other reading comes close.
+
+    Change by purpose:
+    PURPOSE       SOURCE  REGIONS  MAPPED  RESERVED  RESIDENT  SWAPPED  IN USE
+    mapped files  kernel       -1  -2,048    -2,048         0        0       0
+    total (KiB)                -1  -2,048    -2,048         0        0       0
+
+    Memory in use changed nowhere.
+
+    No address changed its purpose.
+
+    """
+  with_tool(() => {
+    write_file("monday.map", "Threads: 1\n" + smaps_text("{grabber}, {stack_at_top} flag=gd"))
+    now = "Threads: 1\n" + smaps_text("{stack_at_top} flag=gd")
+    expect run_command("--since monday.map", input: now)
+      == CommandResult { stdout: expected, stderr: drivers_warning("2,048", "monday.map: ") }
+  })
+}
