@@ -3,13 +3,29 @@
 import ./memory { Region }
 import ./pattern_rules as rules
 
-pub spec fn are_marked(marks: [Bool], regions: [Region]) -> Bool {
+// A map's regions, with a mark on each that's joined to the main stack.
+pub type MarkedMap { pub readonly regions: [Region], marks: List<Bool> }
+  claim are_marked(@marks, @regions)
+
+pub fn MarkedMap.new(regions: [Region]) -> MarkedMap {
+  claim result.regions == regions
+
+  MarkedMap { regions, marks: mark_joined(regions) }
+}
+
+pub fn MarkedMap.is_joined(self, at: Size) -> Bool {
+  claim result == rules.is_joined(@regions, at)
+
+  @marks[at]
+}
+
+spec fn are_marked(marks: [Bool], regions: [Region]) -> Bool {
   marks.size == regions.size
     and every at in 0..regions.size { marks[at] == rules.is_joined(regions, at) }
 }
 
 // Says of each region whether it's marked gd, and joined to [stack] through others that are.
-pub fn mark_joined(regions: [Region]) -> List<Bool> {
+fn mark_joined(regions: [Region]) -> List<Bool> {
   claim are_marked(result, regions)
 
   var is_above = List.filled(regions.size, false), is_below = List.filled(regions.size, false)

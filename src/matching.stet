@@ -1,6 +1,6 @@
 // Finds every run of regions that a pattern fits, and scores it. The matches may overlap.
 import ./labels
-import ./main_stack
+import ./main_stack { MarkedMap }
 import ./memory { Permissions, Region }
 import ./pattern_rules as rules
 import ./patterns { Clue, Locks, Mask, Pattern, Range, Stacks, Test }
@@ -38,22 +38,16 @@ pub fn find_all(regions: [Region], all_patterns: [Pattern]) -> List<List<Match>>
     every found in starting_here { has_no_label(regions, found) }
   }
 
-  joined = main_stack.mark_joined(regions)
-  List.filled_by(regions.size, first => matches_at(regions, joined, first, all_patterns))
+  map = MarkedMap(regions)
+  List.filled_by(regions.size, first => matches_at(map, first, all_patterns))
 }
 
-fn matches_at(
-  regions: [Region],
-  joined: [Bool],
-  first: Size,
-  all_patterns: [Pattern],
-) -> List<Match> {
-  proved require main_stack.are_marked(joined, regions)
-  claim every found in result { found.first == first and found.end <= regions.size }
-  claim every found in result { has_no_label(regions, found) }
-  claim every found in result { rules.is_match(found, regions, all_patterns) }
+fn matches_at(map: MarkedMap, first: Size, all_patterns: [Pattern]) -> List<Match> {
+  claim every found in result { found.first == first and found.end <= map.regions.size }
+  claim every found in result { has_no_label(map.regions, found) }
+  claim every found in result { rules.is_match(found, map.regions, all_patterns) }
   claim every each: Match {
-    if each.first == first and rules.is_match(each, regions, all_patterns) { result.has(each) }
+    if each.first == first and rules.is_match(each, map.regions, all_patterns) { result.has(each) }
   }
 
   var found = List<Match>()
@@ -62,18 +56,18 @@ fn matches_at(
     invariant every each: Match {
       if each.first == first
           and each.pattern < index
-          and rules.is_match(each, regions, all_patterns) {
+          and rules.is_match(each, map.regions, all_patterns) {
         found.has(each)
       }
     }
 
-    if match_with(none, regions, joined, first, index, pattern) is some(whole) { found.push(whole) }
+    if match_with(none, map, first, index, pattern) is some(whole) { found.push(whole) }
 
     // A run begins with its first piece, which also keeps the work in proportion to the map.
     if pattern.locks is some(locks)
-        and not is_cut(locks, regions, first)
-        and edge(locks, regions, first, pattern.parts.size) > first + pattern.parts.size
-        and match_with(locks, regions, joined, first, index, pattern) is some(in_pieces) {
+        and not is_cut(locks, map.regions, first)
+        and edge(locks, map.regions, first, pattern.parts.size) > first + pattern.parts.size
+        and match_with(locks, map, first, index, pattern) is some(in_pieces) {
       found.push(in_pieces)
     }
   }
@@ -82,26 +76,18 @@ fn matches_at(
 }
 
 // Each of the pattern's parts is one region, or with `locks`, all of its pieces.
-fn match_with(
-  locks: Locks?,
-  regions: [Region],
-  joined: [Bool],
-  first: Size,
-  index: Size,
-  pattern: Pattern,
-) -> Match? {
-  proved require main_stack.are_marked(joined, regions)
+fn match_with(locks: Locks?, map: MarkedMap, first: Size, index: Size, pattern: Pattern) -> Match? {
   claim every each: Match {
     (result == each)
       == (each.first == first
         and each.pattern == index
-        and rules.is_match_with(locks, each, pattern, regions))
+        and rules.is_match_with(locks, each, pattern, map.regions))
   }
 
-  end = edge(locks, regions, first, pattern.parts.size)
-  if end > regions.size or not is_unlabeled(regions, first, end) { return none }
+  end = edge(locks, map.regions, first, pattern.parts.size)
+  if end > map.regions.size or not is_unlabeled(map.regions, first, end) { return none }
 
-  run = Span { regions, joined, first, end }
+  run = Span { map, first, end }
   if not has_shape(run, pattern, locks) { return none }
 
   points = try score(run, pattern, locks)
@@ -146,7 +132,7 @@ fn is_unlabeled(regions: [Region], first: Size, end: Size) -> Bool {
 }
 
 fn has_shape(run: Span, pattern: Pattern, locks: Locks?) -> Bool {
-  claim result == rules.has_shape(pattern, locks, run.regions, run.first)
+  claim result == rules.has_shape(pattern, locks, run.map.regions, run.first)
 
   for offset, part in pattern.parts {
     member = run.member(offset, locks)
@@ -165,17 +151,19 @@ fn has_shape(run: Span, pattern: Pattern, locks: Locks?) -> Bool {
 
 // Returns none if a clue rules the match out.
 fn score(run: Span, pattern: Pattern, locks: Locks?) -> Int? {
-  claim (result is not none)
-    == every clue in pattern.clues { rules.allows(clue, locks, run.regions, run.first, run.end) }
+  claim (result is not none) == every clue in pattern.clues {
+    rules.allows(clue, locks, run.map.regions, run.first, run.end)
+  }
+
   claim if result is some(points) {
-    points == rules.points(pattern, locks, run.regions, run.first, run.end)
+    points == rules.points(pattern, locks, run.map.regions, run.first, run.end)
   }
 
   cuts = run.end - run.first - pattern.parts.size
   var total: Int = pattern.points + cuts * (locks?.points else 0)
   for clue in pattern.clues {
     applies = subject_of(clue, run, locks) is some(subject) and subject.passes_all(clue.tests)
-    prove applies == rules.applies(clue, locks, run.regions, run.first, run.end)
+    prove applies == rules.applies(clue, locks, run.map.regions, run.first, run.end)
     match clue.effect {
       :required => if not applies { return none }
       :forbidden => if applies { return none }
@@ -192,7 +180,7 @@ fn subject_of(clue: Clue, run: Span, locks: Locks?) -> Span? {
     :run => run
     :member(offset) => run.member(offset, locks)
     :below => if run.first > 0 and run.gap_below() == 0 { run.only(run.first - 1) } else { none }
-    :above => if run.end < run.regions.size and run.gap_above() == 0 {
+    :above => if run.end < run.map.regions.size and run.gap_above() == 0 {
       run.only(run.end)
     } else {
       none
@@ -209,38 +197,36 @@ fn stacks_in(run: Span, stacks: Stacks) -> Int {
 }
 
 // The regions `first..end` of a whole map.
-type Span { regions: [Region], joined: [Bool], first: Size, end: Size }
-  where first < end <= regions.size
-  claim main_stack.are_marked(@joined, @regions)
+type Span { map: read MarkedMap, first: Size, end: Size } where first < end <= map.regions.size
 
 fn Span.only(self, at: Size) -> Span { Span { ..self, first: at, end: at + 1 } }
 
 fn Span.member(self, offset: Size, locks: Locks?) -> Span {
-  first = edge(locks, @regions, @first, offset)
-  Span { ..self, first, end: edge(locks, @regions, @first, offset + 1) }
+  first = edge(locks, @map.regions, @first, offset)
+  Span { ..self, first, end: edge(locks, @map.regions, @first, offset + 1) }
 }
 
-fn Span.members(self) -> [Region] { @regions[@first..@end] }
+fn Span.members(self) -> [Region] { @map.regions[@first..@end] }
 
 // This leaves out any gaps.
 fn Span.size(self) -> Int { @members().sum(region => region.size()) }
 
 fn Span.gap_below(self) -> Int {
-  @regions[@first].start - (@regions.get(@first - 1)?.end else 0)
+  @map.regions[@first].start - (@map.regions.get(@first - 1)?.end else 0)
 }
 
 fn Span.gap_above(self) -> Int {
-  (@regions.get(@end)?.start else memory.address_space) - @regions[@end - 1].end
+  (@map.regions.get(@end)?.start else memory.address_space) - @map.regions[@end - 1].end
 }
 
 fn Span.passes_all(self, tests: [Test]) -> Bool {
-  claim result == rules.passes_all(tests, @regions, @first, @end)
+  claim result == rules.passes_all(tests, @map.regions, @first, @end)
 
   tests.all(each => @passes(each))
 }
 
 fn Span.passes(self, condition: Test) -> Bool {
-  claim result == rules.passes(condition, @regions, @first, @end)
+  claim result == rules.passes(condition, @map.regions, @first, @end)
 
   members = @members()
   match condition {
@@ -253,7 +239,7 @@ fn Span.passes(self, condition: Test) -> Bool {
     :label(kinds) => members.all(region => kinds.has(labels.kind_of(region.label)))
     :gap_below(ranges) => is_within(@gap_below(), ranges)
     :gap_above(ranges) => is_within(@gap_above(), ranges)
-    :joined_to_stack => every at in @first..@end { @joined[at] }
+    :joined_to_stack => every at in @first..@end { @map.is_joined(at) }
   }
 }
 
