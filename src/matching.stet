@@ -1,13 +1,20 @@
 // Finds every run of regions that a pattern fits, and scores it. The matches may overlap.
 import ./labels
+import ./layouts { Layout }
 import ./main_stack { MarkedMap }
 import ./memory { Permissions, Region }
 import ./pattern_rules as rules
-import ./patterns { Clue, Locks, Mask, Pattern, Range, Stacks, Test }
+import ./patterns { Clue, Mask, Pattern, Range, Stacks, Test }
 
 // A pattern that fits the regions `first..end`. The numbers are positions in their lists.
-pub data Match { pattern: Size, first: Size, end: Size, points: Int, stacks: Int = 0 }
-  where first < end
+pub data Match {
+  pattern: Size,
+  first: Size,
+  end: Size,
+  points: Int,
+  stacks: Int = 0,
+  layout: Layout = :whole,
+} where first < end
 
 // Each match is listed at its first region, and ends within the map.
 pub spec fn is_indexed(options: [List<Match>]) -> Bool {
@@ -61,13 +68,9 @@ fn matches_at(map: MarkedMap, first: Size, all_patterns: [Pattern]) -> List<Matc
       }
     }
 
-    if match_with(none, map, first, index, pattern) is some(whole) { found.push(whole) }
-
-    // A run begins with its first piece, which also keeps the work in proportion to the map.
-    if pattern.locks is some(locks)
-        and not is_cut(locks, map.regions, first)
-        and edge(locks, map.regions, first, pattern.parts.size) > first + pattern.parts.size
-        and match_with(locks, map, first, index, pattern) is some(in_pieces) {
+    if try_pattern(map, first, index, pattern, :whole) is some(whole) { found.push(whole) }
+    if layouts.has_pieces(pattern, map.regions, first)
+        and try_pattern(map, first, index, pattern, :in_pieces) is some(in_pieces) {
       found.push(in_pieces)
     }
   }
@@ -75,67 +78,51 @@ fn matches_at(map: MarkedMap, first: Size, all_patterns: [Pattern]) -> List<Matc
   found
 }
 
-// Each of the pattern's parts is one region, or with `locks`, all of its pieces.
-fn match_with(locks: Locks?, map: MarkedMap, first: Size, index: Size, pattern: Pattern) -> Match? {
+// `index` is the pattern's position in its list.
+fn try_pattern(
+  map: MarkedMap,
+  first: Size,
+  index: Size,
+  pattern: Pattern,
+  layout: Layout,
+) -> Match? {
   claim every each: Match {
     (result == each)
       == (each.first == first
         and each.pattern == index
-        and rules.is_match_with(locks, each, pattern, map.regions))
+        and each.layout == layout
+        and rules.is_match_with(layout.joining(pattern), each, pattern, map.regions))
   }
 
-  end = edge(locks, map.regions, first, pattern.parts.size)
+  end = layout.edge(pattern, map.regions, first, pattern.parts.size)
   if end > map.regions.size or not is_unlabeled(map.regions, first, end) { return none }
 
   run = Span { map, first, end }
-  if not has_shape(run, pattern, locks) { return none }
+  candidate = Candidate { pattern, layout, run }
+  if not candidate.has_shape() { return none }
 
-  points = try score(run, pattern, locks)
-  Match { pattern: index, first, end, points, stacks: stacks_in(run, pattern.stacks) }
-}
-
-// Returns where a run's first `count` parts end.
-inline fn edge(locks: Locks?, regions: [Region], first: Size, count: Size) -> Size {
-  claim result == rules.edge(locks, regions, first, count)
-
-  allowed = locks else return first + count
-  var at = first
-  for done in 0..count {
-    invariant at == rules.edge(locks, regions, first, done)
-
-    at += 1
-    while is_cut(allowed, regions, at) {
-      invariant rules.past_cuts(allowed, regions, at) == rules.edge(locks, regions, first, done + 1)
-
-      at += 1
-    }
-  }
-
-  at
-}
-
-fn is_cut(locks: Locks, regions: [Region], at: Size) -> Bool {
-  claim result == rules.is_cut(locks, regions, at)
-
-  if at == 0 or at >= regions.size { return false }
-
-  sides = regions[at - 1..=at]
-  sides[0].end == sides[1].start
-    and sides[0].permissions == sides[1].permissions
-    and sides.all(side => side.label.is_empty() and side.flags.has(locks.flag))
-    and sides.any(side => side.flags.has("lo"))
-    and not (locks.block is some(size) and sides[1].start % size == 0)
+  points = try candidate.score()
+  Match { pattern: index, first, end, points, stacks: stacks_in(run, pattern.stacks), layout }
 }
 
 fn is_unlabeled(regions: [Region], first: Size, end: Size) -> Bool {
   regions[first..end].all(region => region.label.is_empty())
 }
 
-fn has_shape(run: Span, pattern: Pattern, locks: Locks?) -> Bool {
-  claim result == rules.has_shape(pattern, locks, run.map.regions, run.first)
+// A pattern that's laid over a run of regions, to see whether it fits.
+type Candidate { pattern: read Pattern, layout: Layout, run: Span }
 
-  for offset, part in pattern.parts {
-    member = run.member(offset, locks)
+// The regions of one of the pattern's parts.
+fn Candidate.member(self, offset: Size) -> Span {
+  first = @layout.edge(@pattern, @run.map.regions, @run.first, offset)
+  Span { ..@run, first, end: @layout.edge(@pattern, @run.map.regions, @run.first, offset + 1) }
+}
+
+fn Candidate.has_shape(self) -> Bool {
+  claim result == rules.has_shape(@pattern, @layout.joining(@pattern), @run.map.regions, @run.first)
+
+  for offset, part in @pattern.parts {
+    member = @member(offset)
     gap = member.gap_below()
     is_placed = if part.gap is some(allowed) {
       is_within(gap, allowed)
@@ -150,20 +137,20 @@ fn has_shape(run: Span, pattern: Pattern, locks: Locks?) -> Bool {
 }
 
 // Returns none if a clue rules the match out.
-fn score(run: Span, pattern: Pattern, locks: Locks?) -> Int? {
-  claim (result is not none) == every clue in pattern.clues {
-    rules.allows(clue, locks, run.map.regions, run.first, run.end)
+fn Candidate.score(self) -> Int? {
+  spec joining = @layout.joining(@pattern)
+  claim (result is not none) == every clue in @pattern.clues {
+    rules.allows(clue, joining, @run.map.regions, @run.first, @run.end)
   }
 
   claim if result is some(points) {
-    points == rules.points(pattern, locks, run.map.regions, run.first, run.end)
+    points == rules.points(@pattern, joining, @run.map.regions, @run.first, @run.end)
   }
 
-  cuts = run.end - run.first - pattern.parts.size
-  var total: Int = pattern.points + cuts * (locks?.points else 0)
-  for clue in pattern.clues {
-    applies = subject_of(clue, run, locks) is some(subject) and subject.passes_all(clue.tests)
-    prove applies == rules.applies(clue, locks, run.map.regions, run.first, run.end)
+  var total: Int = @pattern.points + @points_for_cuts()
+  for clue in @pattern.clues {
+    applies = @subject_of(clue) is some(subject) and subject.passes_all(clue.tests)
+    prove applies == rules.applies(clue, joining, @run.map.regions, @run.first, @run.end)
     match clue.effect {
       :required => if not applies { return none }
       :forbidden => if applies { return none }
@@ -174,17 +161,22 @@ fn score(run: Span, pattern: Pattern, locks: Locks?) -> Int? {
   total
 }
 
+fn Candidate.points_for_cuts(self) -> Int {
+  if @layout is :in_pieces and @pattern.locks is some(locks) {
+    cuts = @run.end - @run.first - @pattern.parts.size
+    cuts * locks.points
+  } else {
+    0
+  }
+}
+
 // Returns none for a neighbor if no region touches the run on that side.
-fn subject_of(clue: Clue, run: Span, locks: Locks?) -> Span? {
+fn Candidate.subject_of(self, clue: Clue) -> Span? {
   match clue.subject {
-    :run => run
-    :member(offset) => run.member(offset, locks)
-    :below => if run.first > 0 and run.gap_below() == 0 { run.only(run.first - 1) } else { none }
-    :above => if run.end < run.map.regions.size and run.gap_above() == 0 {
-      run.only(run.end)
-    } else {
-      none
-    }
+    :run => @run
+    :member(offset) => @member(offset)
+    :below => @run.neighbor_below()
+    :above => @run.neighbor_above()
   }
 }
 
@@ -201,9 +193,12 @@ type Span { map: read MarkedMap, first: Size, end: Size } where first < end <= m
 
 fn Span.only(self, at: Size) -> Span { Span { ..self, first: at, end: at + 1 } }
 
-fn Span.member(self, offset: Size, locks: Locks?) -> Span {
-  first = edge(locks, @map.regions, @first, offset)
-  Span { ..self, first, end: edge(locks, @map.regions, @first, offset + 1) }
+fn Span.neighbor_below(self) -> Span? {
+  if @first > 0 and @gap_below() == 0 { @only(@first - 1) } else { none }
+}
+
+fn Span.neighbor_above(self) -> Span? {
+  if @end < @map.regions.size and @gap_above() == 0 { @only(@end) } else { none }
 }
 
 fn Span.members(self) -> [Region] { @map.regions[@first..@end] }

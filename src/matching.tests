@@ -89,7 +89,7 @@ test "with `locks`, a region's pieces are tested together, and each cut adds poi
   whole = Match { pattern: 0, first: 0, end: 2, points: 10, stacks: 2 }
   expect matches_of(lines, map) == [whole]
   expect matches_of("{lines}; locks +100 nh", map)
-    == [whole, Match { pattern: 0, first: 0, end: 4, points: 215, stacks: 3 }]
+    == [whole, Match { pattern: 0, first: 0, end: 4, points: 215, stacks: 3, layout: :in_pieces }]
 }
 
 test "a cut is between touching pieces that are alike, with a lock on one side or both" {

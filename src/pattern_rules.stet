@@ -1,5 +1,5 @@
 // What a pattern means, as the top of builtin.patterns tells it. Only claims use these rules, and
-// they share only `labels.kind_of` with matching.stet, so that each checks the other.
+// they share only `labels.kind_of` with the code that matches, so that each checks the other.
 import ./labels
 import ./matching { Match }
 import ./memory { Region }
@@ -9,11 +9,13 @@ import ./patterns { Clue, Locks, Pattern, Range, Test }
 // locks, the run may have cuts inside it, but doesn't begin at one.
 pub spec fn is_match(found: Match, regions: [Region], all_patterns: [Pattern]) -> Bool {
   pattern = all_patterns.get(found.pattern) else return false
-  is_match_with(none, found, pattern, regions)
-    or (pattern.locks is some(locks)
+  match found.layout {
+    :whole => is_match_with(none, found, pattern, regions)
+    :in_pieces => pattern.locks is some(locks)
       and not is_cut(locks, regions, found.first)
       and found.end > found.first + pattern.parts.size
-      and is_match_with(locks, found, pattern, regions))
+      and is_match_with(locks, found, pattern, regions)
+  }
 }
 
 pub spec fn is_match_with(

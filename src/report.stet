@@ -100,8 +100,11 @@ fn evidence(found: Analysis, at: Size, all_patterns: [Pattern]) -> Text {
   var text = "no match"
   if found.picks[at] is some(pick) {
     pattern = all_patterns[pick.pattern]
-    is_in_pieces = pick.end - pick.first > pattern.parts.size
-    role = if is_in_pieces { "split by locks" } else { pattern.parts[at - pick.first].name }
+    role = match pick.layout {
+      :whole => pattern.parts[at - pick.first].name
+      :in_pieces => "split by locks"
+    }
+
     text = "{pattern.name} ({role}), {pick.points.with_noun("point", "points")}"
   }
 
