@@ -21,8 +21,11 @@ pub data Snapshot {
   text: List<u8>,  // The map as the kernel wrote it.
   regions: List<Region>,
   thread_count: threads.Count,
-  is_steady: Bool,   // The thread count was the same before and after the map was read.
-  held_still: Bool,  // A second look found regions at just the same addresses.
+  // The thread count was the same before and after the map was read.
+  threads_held_still: Bool,
+  // A second look found regions at just the same addresses. If they don't add up to the process's
+  // size, so did each of the 60 `extra_looks`.
+  regions_held_still: Bool,
 }
 
 pub type Failure = no_process | denied | no_memory | kept_changing | unreadable(Text)
@@ -36,7 +39,7 @@ pub fn snapshot(pid: Pid) -> Snapshot {
   claim if succeeds { memory.is_in_order(result.regions) }
 
   // They only count as having held still if the plain map had their addresses.
-  claim if succeeds and result.held_still {
+  claim if succeeds and result.regions_held_still {
     any has_same_addresses(_, compared) returned true { compared == result.regions }
   }
 
@@ -45,7 +48,7 @@ pub fn snapshot(pid: Pid) -> Snapshot {
     // A process that exits after a whole read still gets its report.
     outcome = read_once(pid) catch failure { return best else fail failure }
     attempt = outcome else continue
-    if attempt.held_still and attempt.is_steady { return attempt }
+    if attempt.regions_held_still and attempt.threads_held_still { return attempt }
     if best is some(earlier) and earlier.trust() > attempt.trust() { continue }
     best = attempt
   }
@@ -54,44 +57,81 @@ pub fn snapshot(pid: Pid) -> Snapshot {
 }
 
 // Regions that moved can spoil the amounts, which matter more than the thread count.
-fn Snapshot.trust(self) -> (Bool, Bool) { (@held_still, @is_steady) }
+fn Snapshot.trust(self) -> (Bool, Bool) { (@regions_held_still, @threads_held_still) }
 
-// Returns none if the process called exec during the read, or if regions overlap or a Size is off,
-// as when they're resized.
+// Makes one attempt. Returns none if that gave no whole map: if an exec cut it short, or if it's
+// empty or torn, as `parse_whole` finds.
 fn read_once(pid: Pid) -> Snapshot? {
-  path: Path = "/proc/{pid}/smaps"
-  before = read_status(pid)
-  opened_before = io.open(path) catch e { fail failure_from(e) }
-  text = read_file(path)
-  after = read_status(pid)
+  files = read_files(pid)
 
   // If the process exits or execs, its map just ends early.
-  was_cut = is_gone(opened_before) catch e { fail failure_from(e) }
-  if was_cut {
-    _ = tasks.sleep(time_for_exec)
-    return none
+  was_cut = wait_out_exec(files.open_map) catch e { fail failure_from(e) }
+  if was_cut { return none }
+
+  // This comes before parsing, so that regions have less time to move.
+  second_look = look_again(pid)
+  regions = try parse_whole(files.text)
+  regions_held_still = has_same_addresses(second_look, regions)
+    and (files.agree_on_size(regions) or extra_looks_agree(pid, regions))
+
+  // An exec may be why the looks differ, and then the next attempt has to wait for it too.
+  if not regions_held_still {
+    _ = wait_out_exec(files.open_map) catch _ { let_program_load() }
   }
 
-  second_look = look_again(pid)
+  Snapshot {
+    text: files.text,
+    regions,
+    thread_count: files.after.thread_count,
+    threads_held_still: files.after.thread_count == files.before.thread_count,
+    regions_held_still,
+  }
+}
 
+// The detailed map's text, between two readings of the status.
+type Files {
+  before: Status,
+  open_map: io.File,  // This was opened before the text was read.
+  text: List<u8>,
+  after: Status,
+}
+
+fn read_files(pid: Pid) -> Files {
+  path: Path = "/proc/{pid}/smaps"
+  before = read_status(pid)
+  open_map = io.open(path) catch e { fail failure_from(e) }
+  text = read_file(path)
+  Files { before, open_map, text, after: read_status(pid) }
+}
+
+// Returns true, after a wait, if the process has called exec or exited since its map was opened. An
+// open map stays tied to the address space that it was opened on, and reads as empty once that's
+// gone.
+fn wait_out_exec(open_map: io.File) -> Bool {
+  is_gone = open_map.read_exact(0, 1) is none
+  if is_gone { let_program_load() }
+  is_gone
+}
+
+fn let_program_load() { _ = tasks.sleep(time_for_exec) }
+
+// Returns none if the map is empty, or if regions overlap or a Size is off, as when they're resized
+// during the read. Another attempt may mend those, but no other damage.
+fn parse_whole(text: [u8]) -> List<Region>? {
   regions = smaps.parse(text) catch e {
     if e.problem is :out_of_order | :wrong_size { return none }
     fail Failure.unreadable("smaps: line {e.line_number}: {e.problem.message}")
   }
 
-  if regions.is_empty() { return none }
+  if regions.is_empty() { none } else { regions }
+}
 
-  // Fast moves fall into step with a reader, and spoil one look after another in the same way. The
-  // process's size gives that away, but some kernels count it differently, so it only casts doubt.
-  size = mapped_size(regions)
-  held_still = has_same_addresses(second_look, regions)
-    and ((before.size == size and after.size == size) or stays_still(pid, regions))
-
-  // An exec may be why the looks differ, and then the next read has to wait for it too.
-  if not held_still and (is_gone(opened_before) catch _ { true }) { _ = tasks.sleep(time_for_exec) }
-
-  is_steady = after.thread_count == before.thread_count
-  Snapshot { text, regions, thread_count: after.thread_count, is_steady, held_still }
+// Fast moves fall into step with a reader, and spoil one look after another in the same way. The
+// process's size gives that away, but some kernels count it differently, so it only casts doubt.
+fn Files.agree_on_size(self, regions: [Region]) -> Bool {
+  // The kernel leaves its own page of system calls out of a process's size.
+  size = regions.sum(region => if region.label == "[vsyscall]" { 0 } else { region.size() })
+  @before.size == size and @after.size == size
 }
 
 // The plain map takes a tenth of the time, so a move that spoiled the first look is far less likely
@@ -101,7 +141,7 @@ fn look_again(pid: Pid) -> List<u8> {
 }
 
 // The pauses put the looks out of step with any moves.
-fn stays_still(pid: Pid, regions: [Region]) -> Bool {
+fn extra_looks_agree(pid: Pid, regions: [Region]) -> Bool {
   for _ in 0..extra_looks {
     _ = tasks.sleep(1ms)
     if not has_same_addresses(look_again(pid), regions) { return false }
@@ -109,15 +149,6 @@ fn stays_still(pid: Pid, regions: [Region]) -> Bool {
 
   true
 }
-
-// The kernel leaves its own page of system calls out of a process's size.
-fn mapped_size(regions: [Region]) -> Int {
-  regions.sum(region => if region.label == "[vsyscall]" { 0 } else { region.size() })
-}
-
-// An open map stays tied to the address space that it was opened on, and reads as empty once that's
-// gone.
-fn is_gone(map: io.File) -> Bool { map.read_exact(0, 1) is none }
 
 fn has_same_addresses(plain_map: [u8], regions: [Region]) -> Bool {
   lines = plain_map.trim().split('\n').list()

@@ -26,7 +26,7 @@ test "reads again if the map was torn or the threads changed" {
     Attempt { map: good_map(), threads: (6, 5) },
     Attempt { map: good_map(), threads: (4, 4) },
   ])
-  expect (found.regions.size, found.thread_count, found.is_steady) == (1, 4, true)
+  expect (found.regions.size, found.thread_count, found.threads_held_still) == (1, 4, true)
 }
 
 test "reads again if a stack grew between its addresses and its Size" {
@@ -36,7 +36,7 @@ test "reads again if a stack grew between its addresses and its Size" {
 
 test "if the threads never settle, says so, and still gives the map" {
   found = snapshot_after(List.filled(max_attempts, Attempt { map: good_map(), threads: (2, 3) }))
-  expect (found.regions.size, found.thread_count, found.is_steady) == (1, 3, false)
+  expect (found.regions.size, found.thread_count, found.threads_held_still) == (1, 3, false)
 }
 
 test "the text and the count are from the read that was accepted, even if it wasn't the last" {
@@ -107,21 +107,21 @@ test "it's given that time too if the exec came during the second look" {
 
 test "only addresses have to hold still" {
   changed = smaps_text("r--p 8 label=[heap]")
-  expect snapshot_after([Attempt { map: good_map(), later_looks: [changed] }]).held_still
+  expect snapshot_after([Attempt { map: good_map(), later_looks: [changed] }]).regions_held_still
 }
 
 test "a still process whose size is counted differently is trusted" {
   size = each("12 kB", "many")
   later_looks = List.filled(1 + extra_looks, good_map())
-  expect snapshot_after([Attempt { map: good_map(), size, later_looks }]).held_still
+  expect snapshot_after([Attempt { map: good_map(), size, later_looks }]).regions_held_still
 }
 
 test "one more look is enough if the regions add up, without the kernel's own page" {
   map = smaps_text("rw-p 8, gap 4, --xp 4 label=[vsyscall]")
-  expect snapshot_after([Attempt { map, size: "8 kB" }]).held_still
+  expect snapshot_after([Attempt { map, size: "8 kB" }]).regions_held_still
 }
 
 test "a process that exits before the second look isn't refused" {
   found = snapshot_after([Attempt { map: good_map(), later_looks: [] }])
-  expect (found.regions.size, found.held_still) == (1, false)
+  expect (found.regions.size, found.regions_held_still) == (1, false)
 }

@@ -86,16 +86,16 @@ pub fn read_process(pid: live.Pid) -> live.Snapshot {
   claim if succeeds {
     last live.snapshot returned seen
       and result == seen
-      and (seen.held_still or warn(:regions_moved) called)
-      and (seen.is_steady or warn(:threads_changed) called)
+      and (seen.regions_held_still or warn(:regions_moved) called)
+      and (seen.threads_held_still or warn(:threads_changed) called)
   }
 
   snapshot = live.snapshot(pid) catch failure {
     fail Refusal { message: "process {pid}: {failure_text(failure)}" }
   }
 
-  if not snapshot.held_still { warn(:regions_moved) }
-  if not snapshot.is_steady { warn(:threads_changed) }
+  if not snapshot.regions_held_still { warn(:regions_moved) }
+  if not snapshot.threads_held_still { warn(:threads_changed) }
 
   snapshot
 }

@@ -66,9 +66,9 @@ test "a process's map is one that two looks agreed on, or else the user is warne
 
   // Among those, it's one whose thread count held still too, if there is one.
   usable = if still.is_empty() { copy made } else { still }
-  expect seen.is_steady == usable.any(each => not each.starts_thread)
+  expect seen.threads_held_still == usable.any(each => not each.starts_thread)
   expect usable.any(
-    each => sketch(each.first.map) == seen.regions and each.starts_thread != seen.is_steady
+    each => sketch(each.first.map) == seen.regions and each.starts_thread != seen.threads_held_still
   )
 }
 
