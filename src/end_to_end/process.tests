@@ -4,6 +4,7 @@ import server/scenarios { CommandResult, run_command, write_file }
 import ../fake_process {
   Attempt, FakeProcess, Look, disk_with_proc, fake_pid, status, write_process,
 }
+import ../input { read_process }
 import ../main { refused, with_tool }
 import ../sketch { sketch, smaps_text }
 import ./samples { doubtful_map, may_be_cut, stack_at_top, tiny_map }
@@ -59,7 +60,7 @@ test "a process's map is one that two looks agreed on, or else the user is warne
     later_looks: [smaps_text(each.second.map)],
   }))
 
-  seen = with Fs = take process { main.read_process(fake_pid) }
+  seen = with Fs = take process { read_process(fake_pid) }
   made = tries.first_items(10)
   still = made.filter(each => each.first == each.second)
   expect Log.lines.has(may_have_moved) == still.is_empty()
@@ -88,7 +89,7 @@ test "a buffer that keeps moving is counted once, or else the user is warned" (s
   maps.grow_by(3, Sight.below.map)
   looks = maps.map(map => Look { map: smaps_text(map) })
   process = FakeProcess { statuses: List.filled(20, status("260 kB", 1)), looks }
-  seen = with Fs = take process { main.read_process(fake_pid) }
+  seen = with Fs = take process { read_process(fake_pid) }
   expect seen.regions.sum(region => region.resident) == 256 or Log.lines.has(may_have_moved)
 }
 
