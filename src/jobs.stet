@@ -1,6 +1,5 @@
 // Does the job that the options ask for, and returns what goes to standard output.
 import cli
-import io
 import ./analysis { Analysis }
 import ./change_report
 import ./input { read_input, read_map, read_patterns, read_process }
@@ -13,7 +12,7 @@ import ./patterns { Pattern }
 import ./report
 import ./rivals { Margin }
 import ./saved_map { SavedMap }
-import ./warnings { is_warned_of, warn_of_map }
+import ./warnings { is_warned_of, warn, warn_of_map }
 
 pub fn run(options: Options) -> List<u8> {
   claim before analysis.analyze(_, used, _, _) {
@@ -23,9 +22,13 @@ pub fn run(options: Options) -> List<u8> {
   // No job gets around the warnings in `analyze_map`.
   claim before analysis.analyze(regions, _, _, _) { is_warned_of(regions) }
 
-  // For one map, the output is just its report.
+  // For one map, the output is just its report, or with --csv, its table.
   claim if succeeds and not options.print_patterns and not options.save and options.since is none {
-    last describe returned text and result == text.bytes
+    if options.csv {
+      last tabulate returned text and result == text.bytes
+    } else {
+      last describe returned text and result == text.bytes
+    }
   }
 
   claim if succeeds and not options.print_patterns and options.save {
@@ -45,43 +48,38 @@ pub fn run(options: Options) -> List<u8> {
     return compare(old_file, options, all_patterns).into_bytes()
   }
 
+  if options.csv { return tabulate(options, all_patterns).into_bytes() }
+
   describe(options, all_patterns).into_bytes()
 }
 
 fn describe(options: Options, all_patterns: [Pattern]) -> Text {
-  // What's analyzed is what was read, with the user's options. Refused input never gets this far.
-  claim before analysis.analyze(regions, _, count, margin) {
-    margin == options.margin
-      and last read_input returned map
-      and map.regions == regions
-      and map.thread_count == count
-  }
-
-  // The output ends with the summary of that analysis.
+  // The output ends with the summary of the input's analysis.
   claim before report.summary(shown) {
-    last analysis.analyze returned found and identical(found, shown)
+    last analyze_input returned found and identical(found, shown)
   }
 
-  claim if succeeds and not options.csv {
+  claim if succeeds {
     last report.summary returned summary and result.ends_with(summary)
   }
 
-  // With --csv, the output is just the table of that analysis.
+  full_report(analyze_input(options, all_patterns), all_patterns, options.regions)
+}
+
+fn tabulate(options: Options, all_patterns: [Pattern]) -> Text {
+  // The output is just the table of the input's analysis.
   claim before report.as_csv(shown) {
-    last analysis.analyze returned found and identical(found, shown)
+    last analyze_input returned found and identical(found, shown)
   }
 
-  claim if succeeds and options.csv { last report.as_csv returned text and result == text }
+  claim if succeeds { last report.as_csv returned text and result == text }
 
-  found = analyze_map(read_input(options), none, all_patterns, options.margin)
-  if options.csv {
-    // The table has no room for these, and the user still has to be told.
-    for caution in report.cautions(found) { io.print_error("anonmap: {caution.trim_end()}") }
+  found = analyze_input(options, all_patterns)
 
-    return report.as_csv(found)
-  }
+  // The table has no room for these, and the user still has to be told.
+  for caution in report.cautions(found) { warn(:caution(caution)) }
 
-  full_report(found, all_patterns, options.regions)
+  report.as_csv(found)
 }
 
 fn compare(old_file: cli.File, options: Options, all_patterns: [Pattern]) -> Text {
@@ -114,6 +112,22 @@ fn save_process(pid: live.Pid) -> List<u8> {
   snapshot = read_process(pid)
   warn_of_map(snapshot.regions, none)
   saved_map.write(snapshot.thread_count, snapshot.text)
+}
+
+fn analyze_input(options: Options, all_patterns: [Pattern]) -> Analysis {
+  // What's analyzed is what was read, with the user's options. Refused input never gets this far.
+  claim before analysis.analyze(regions, _, count, margin) {
+    margin == options.margin
+      and last read_input returned map
+      and map.regions == regions
+      and map.thread_count == count
+  }
+
+  claim if succeeds {
+    last analysis.analyze returned found and identical(found, result)
+  }
+
+  analyze_map(read_input(options), none, all_patterns, options.margin)
 }
 
 fn analyze_map(map: SavedMap, name: Str?, all_patterns: [Pattern], margin: Margin) -> Analysis {

@@ -23,7 +23,7 @@ pub fn Region.size(self) -> Kib { @end - @start }
 pub fn Region.in_use(self) -> Kib { @resident + @swapped }
 
 // What seems only reserved, but may be in use, since the kernel doesn't count a driver's pages.
-pub fn Region.uncounted(self) -> Kib {
+pub fn Region.reserved_by_drivers(self) -> Kib {
   if @flags.has("pf") or @flags.has("io") { @size() - @in_use() } else { 0 }
 }
 

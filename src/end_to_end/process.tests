@@ -1,5 +1,5 @@
 // Reading a running process with --pid, and saving its map with --save.
-import system { FakeLog }
+import unix { FakeStderr }
 import server/scenarios { CommandResult, run_command, write_file }
 import ../fake_process {
   Attempt, FakeProcess, Look, disk_with_proc, fake_pid, status, write_process,
@@ -51,9 +51,11 @@ type Tries = List<Try> where 1 <= it.size <= 12
 
 const may_have_moved = "anonmap: the regions didn't hold still as they were read, so memory may be missed or counted twice"
 
+fn says_moved(stderr: [u8]) -> Bool { stderr.utf8_lossy().lines().has(may_have_moved) }
+
 // The process exits after these tries.
 test "a process's map is one that two looks agreed on, or else the user is warned" (tries: Tries)
-    with Fs, Disk, FileInfo, FileControl = disk_with_proc(), Log = FakeLog {} {
+    with Fs, Disk, FileInfo, FileControl = disk_with_proc(), Stderr = FakeStderr {} {
   process = FakeProcess(tries.map(each => Attempt {
     map: smaps_text(each.first.map),
     threads: (2, 2 + Int(each.starts_thread)),
@@ -63,7 +65,7 @@ test "a process's map is one that two looks agreed on, or else the user is warne
   seen = with Fs = take process { read_process(fake_pid) }
   made = tries.first_items(10)
   still = made.filter(each => each.first == each.second)
-  expect Log.lines.has(may_have_moved) == still.is_empty()
+  expect says_moved(Stderr.bytes) == still.is_empty()
 
   // Among those, it's one whose thread count held still too, if there is one.
   usable = if still.is_empty() { copy made } else { still }
@@ -79,7 +81,7 @@ type Streaks = List<Streak> where it.size <= 12
 
 // The process always has one buffer, as its status says, but a streak of looks may all be wrong.
 test "a buffer that keeps moving is counted once, or else the user is warned" (streaks: Streaks)
-    with Fs, Disk, FileInfo, FileControl = disk_with_proc(), Log = FakeLog {} {
+    with Fs, Disk, FileInfo, FileControl = disk_with_proc(), Stderr = FakeStderr {} {
   var maps = List<Text>()
   for streak in streaks {
     maps.grow_by(streak.looks, if streak.is_missed { Sight.missed.map } else { Sight.twice.map })
@@ -90,7 +92,7 @@ test "a buffer that keeps moving is counted once, or else the user is warned" (s
   looks = maps.map(map => Look { map: smaps_text(map) })
   process = FakeProcess { statuses: List.filled(20, status("260 kB", 1)), looks }
   seen = with Fs = take process { read_process(fake_pid) }
-  expect seen.regions.sum(region => region.resident) == 256 or Log.lines.has(may_have_moved)
+  expect seen.regions.sum(region => region.resident) == 256 or says_moved(Stderr.bytes)
 }
 
 test "if the regions never hold still, each job is done as usual, with a warning" with scenarios {

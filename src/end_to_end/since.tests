@@ -50,6 +50,15 @@ test "a warning about OLD names it" with scenarios {
   })
 }
 
+test "OLD's name can't add a line or a color to a warning" with scenarios {
+  with_tool(() => {
+    write_file("a\n\u{1b}[31mb", tiny_map)
+    write_file("whole", smaps_text(doubtful_map))
+    expect run_command("--since 'a\n\u{1b}[31mb' whole").stderr
+      == may_be_cut.replace("anonmap: ", `anonmap: a\x0a\x1b[31mb: `)
+  })
+}
+
 test "--since shows a pool that grew, a new thread and a heap that shrank" with scenarios {
   before = "Threads: 2\n" + smaps_text(
     "at {0x555500000000 / 1024}, rw-p 1024 rss=900 label=[heap], "
