@@ -6,14 +6,15 @@ import ./memory
 import ./options { Options }
 import ./pattern_file
 import ./patterns { Pattern }
-import ./saved_map { SavedMap }
+import ./process_map { ProcessMap }
+import ./saved_map
 import ./warnings { warn }
 
 // Why the input can't be used, in words for the user.
 pub data Refusal { message: Text }
 
 // Reads the process, the file or standard input.
-pub fn read_input(options: Options) -> SavedMap {
+pub fn read_input(options: Options) -> ProcessMap {
   claim if succeeds {
     if options.pid is none {
       last read_map returned saved
@@ -30,14 +31,14 @@ pub fn read_input(options: Options) -> SavedMap {
 
   if options.pid is some(pid) {
     snapshot = read_process(pid)
-    return SavedMap { regions: snapshot.regions, thread_count: snapshot.thread_count }
+    return ProcessMap { regions: snapshot.regions, thread_count: snapshot.thread_count }
   }
 
   saved = read_map(options.file)
-  SavedMap { regions: saved.regions, thread_count: options.threads else saved.thread_count }
+  ProcessMap { regions: saved.regions, thread_count: options.threads else saved.thread_count }
 }
 
-pub fn read_map(file: cli.File?) -> SavedMap {
+pub fn read_map(file: cli.File?) -> ProcessMap {
   // All that was read is parsed, and all that was parsed is used.
   claim before saved_map.parse(parsed) {
     last io.Reader.read_all returned whole and whole == parsed

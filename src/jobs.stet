@@ -9,9 +9,10 @@ import ./options { Options }
 import ./overlaps
 import ./pattern_file
 import ./patterns { Pattern }
+import ./process_map { ProcessMap }
 import ./report
 import ./rivals { Margin }
-import ./saved_map { SavedMap }
+import ./saved_map
 import ./warnings { is_warned_of, warn, warn_of_map }
 
 pub fn run(options: Options) -> List<u8> {
@@ -130,7 +131,7 @@ fn analyze_input(options: Options, all_patterns: [Pattern]) -> Analysis {
   analyze_map(read_input(options), none, all_patterns, options.margin)
 }
 
-fn analyze_map(map: SavedMap, name: Str?, all_patterns: [Pattern], margin: Margin) -> Analysis {
+fn analyze_map(map: ProcessMap, name: Str?, all_patterns: [Pattern], margin: Margin) -> Analysis {
   claim before analysis.analyze(regions, _, _, _) { is_warned_of(regions) }
 
   claim if memory.is_in_order(map.regions) { overlaps.is_in_order(result.entries) }

@@ -1,17 +1,16 @@
 // A map as it's kept in a file: the kernel's text, perhaps after a line with the thread count.
-import ./memory { Region }
+import ./memory
+import ./process_map { ProcessMap }
 import ./smaps { Invalid }
 import ./threads
 
 const blanks = ascii_set(" \t")
 
-pub data SavedMap { regions: List<Region>, thread_count: threads.Count? }
-
 pub fn write(thread_count: threads.Count, map_text: [u8]) -> List<u8> {
   concat(["Threads: {thread_count}\n", map_text])
 }
 
-pub fn parse(text: [u8]) -> SavedMap {
+pub fn parse(text: [u8]) -> ProcessMap {
   // The regions are those of all the text, or of all that follows the line with the count.
   claim if succeeds {
     last smaps.parse(map_text) returned parsed
@@ -34,7 +33,7 @@ pub fn parse(text: [u8]) -> SavedMap {
     fail Invalid { ..e, line_number: e.line_number + Int(thread_count is not none) }
   }
 
-  SavedMap { regions, thread_count }
+  ProcessMap { regions, thread_count }
 }
 
 // Returns the count on the first line, if it has one, and the rest of the text.

@@ -10,16 +10,16 @@ fn refusal(text: Str) -> (Int, smaps.Problem)? {
 test "a map may begin with its thread count" {
   regions = sketch(two_regions)
   map = smaps_text(two_regions)
-  expect parse(map) == SavedMap { regions, thread_count: none }
+  expect parse(map) == ProcessMap { regions, thread_count: none }
 
   line = "Threads:{each(" ", "\t", " \t  ")}12{each("\n", " \n", "\r\n")}"
-  expect parse(line + map) == SavedMap { regions, thread_count: 12 }
+  expect parse(line + map) == ProcessMap { regions, thread_count: 12 }
 }
 
 test "what's written reads back, even if a label isn't UTF-8" (count: threads.Count) {
   map = concat(["1000-2000 r--p 0 08:01 7 /caf", [u8(0xe9)], "\nRss: 0 kB\nSwap: 0 kB\n"])
   expect write(count, map).ends_with(map)
-  expect parse(write(count, map)) == SavedMap { regions: smaps.parse(map), thread_count: count }
+  expect parse(write(count, map)) == ProcessMap { regions: smaps.parse(map), thread_count: count }
 }
 
 test "a bad count is damage" {
