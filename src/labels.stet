@@ -29,7 +29,7 @@ pub fn kind_of(label: Str) -> Kind? {
 
   if label.is_empty() { return none }
   if label == "[heap]" { return :heap }
-  if label == "[stack]" { return :main_stack }
+  if is_main_stack(label) { return :main_stack }
   if is_thread_stack(label) { return :thread_stack }
   if label.starts_with("[anon:") { return :named }
   if label == "/anon_hugepage (deleted)" { return :huge_pages }
@@ -37,6 +37,9 @@ pub fn kind_of(label: Str) -> Kind? {
   if shared_prefixes.any(prefix => label.starts_with(prefix)) { return :shared }
   if label.starts_with("/") { :file } else { :kernel }
 }
+
+// This is quicker than asking `kind_of`.
+pub fn is_main_stack(label: Str) -> Bool { label == "[stack]" }
 
 fn is_thread_stack(label: Str) -> Bool {
   inside = label.strip_suffix("]") else return false

@@ -1,5 +1,6 @@
 // Finds the pieces of the main stack. Locking or protecting part of it splits it, and only one
 // piece keeps the label, but they're all marked gd, for growing down.
+import ./labels
 import ./memory { Region }
 import ./pattern_rules as rules
 
@@ -35,7 +36,7 @@ fn mark_joined(regions: [Region]) -> List<Bool> {
     is_above[at] = at > 0
       and regions[at].flags.has("gd")
       and regions[at - 1].end == regions[at].start
-      and (regions[at - 1].label == "[stack]" or is_above[at - 1])
+      and (labels.is_main_stack(regions[at - 1].label) or is_above[at - 1])
   }
 
   for at in reverse 0..regions.size {
@@ -46,7 +47,7 @@ fn mark_joined(regions: [Region]) -> List<Bool> {
     is_below[at] = at + 1 < regions.size
       and regions[at].flags.has("gd")
       and regions[at].end == regions[at + 1].start
-      and (regions[at + 1].label == "[stack]" or is_below[at + 1])
+      and (labels.is_main_stack(regions[at + 1].label) or is_below[at + 1])
   }
 
   List.filled_by(regions.size, at => is_above[at] or is_below[at])

@@ -1,4 +1,5 @@
 // Compares what two maps have at the same addresses. Each map has to be in order of address.
+import ./labels
 import ./memory { Region }
 import ./totals { Entry }
 
@@ -41,7 +42,7 @@ pub fn are_different_runs(before: [Entry], now: [Entry]) -> Bool {
 }
 
 fn main_stacks(entries: [Entry]) -> List<Entry> {
-  entries.filter(entry => entry.region.label == "[stack]")
+  entries.filter(entry => labels.is_main_stack(entry.region.label))
 }
 
 // For each old purpose and each other new one, the KiB of addresses that went from one to the

@@ -1,4 +1,5 @@
 // Reads the detailed memory map that Linux gives in /proc/PID/smaps.
+import ./labels
 import ./memory { Kib, Permissions, Region }
 import ./smaps_rules as rules { Section }
 
@@ -262,7 +263,12 @@ fn Draft.finish(self) -> Region {
 
 // Before 4.12, Linux counted a growing stack's guard page in its Size, but not in its addresses.
 fn Draft.hides_guard_page(self, excess: Int) -> Bool {
-  grows_down = if @has_flags { @region.flags.has("gd") } else { @region.label == "[stack]" }
+  grows_down = if @has_flags {
+    @region.flags.has("gd")
+  } else {
+    labels.is_main_stack(@region.label)
+  }
+
   grows_down and excess is 4 | 16 | 64
 }
 

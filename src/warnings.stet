@@ -1,6 +1,7 @@
 // Tells the user, on standard error, why a report may mislead.
 import io
 import system
+import ./labels
 import ./memory { Region }
 
 // Less than this gets no warning, since the kernel's own [vvar] has a driver's flags too.
@@ -51,7 +52,7 @@ pub spec fn is_warned_of(regions: [Region]) -> Bool {
 
 pub fn warn_of_map(regions: [Region], name: Str?) {
   // A whole map has the main stack near its end.
-  if not regions.any(region => region.label == "[stack]") { warn(:no_main_stack, name) }
+  if not regions.any(region => labels.is_main_stack(region.label)) { warn(:no_main_stack, name) }
 
   by_drivers = regions.sum(region => region.reserved_by_drivers())
   if by_drivers >= min_driver_kib { warn(:driver_memory(by_drivers), name) }
