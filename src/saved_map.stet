@@ -54,7 +54,8 @@ fn parse_count(value: [u8]) -> threads.Count? {
   threads.Count.of(try digits.to_int())
 }
 
-// What's saved is never refused for its first line, and gives back the count and the map's bytes.
+// Nothing calls this. It's here for its claim, which proves that what's saved is never refused for
+// its first line, and gives back the count and the map's bytes.
 pub fn reads_back(thread_count: threads.Count, map_text: [u8]) -> Bool {
   claim succeeds and result
 

@@ -34,7 +34,7 @@ table Amount      | key: Str {
 data Draft {
   line_number: Int,
   region: Region,
-  amounts: [Kib?; 5] = [none; 5],
+  amounts: [Kib?; 5] = [none; 5],  // There's one for each `Amount`.
   has_flags: Bool = false,
 }
 
@@ -45,20 +45,19 @@ spec fn Draft.is_from(self, section: Section) -> Bool {
     and rules.has_flags(fields, @region)
     and rules.are_readable(fields)
     and @has_flags == (rules.count(fields, "VmFlags:") == 1)
-    and @holds(0, rules.amount(fields, "Size:"))
-    and @holds(1, rules.amount(fields, "Rss:"))
-    and @holds(2, rules.amount(fields, "Swap:"))
-    and @holds(3, rules.amount(fields, "Shared_Hugetlb:"))
-    and @holds(4, rules.amount(fields, "Private_Hugetlb:"))
+    and @holds(:size, rules.amount(fields, "Size:"))
+    and @holds(:rss, rules.amount(fields, "Rss:"))
+    and @holds(:swap, rules.amount(fields, "Swap:"))
+    and @holds(:shared_hugetlb, rules.amount(fields, "Shared_Hugetlb:"))
+    and @holds(:private_hugetlb, rules.amount(fields, "Private_Hugetlb:"))
 }
 
-spec fn Draft.holds(self, slot: Int, amount: Int?) -> Bool {
-  0 <= slot < 5
-    and if @amounts[slot] is some(kib) {
-      amount is some(stated) and stated == kib
-    } else {
-      amount is none
-    }
+spec fn Draft.holds(self, line: Amount, amount: Int?) -> Bool {
+  if @amounts[Int(line)] is some(kib) {
+    amount is some(stated) and stated == kib
+  } else {
+    amount is none
+  }
 }
 
 // Each region is what its section says, and those sections are undamaged.
