@@ -272,6 +272,10 @@ fn Draft.hides_guard_page(self, excess: Int) -> Bool {
 }
 
 fn Draft.has_same_lines(self, other: Draft) -> Bool {
+  claim every mine: Section, theirs: Section {
+    if result and @is_from(mine) and other.is_from(theirs) { rules.are_alike(mine, theirs) }
+  }
+
   @has_flags == other.has_flags
     and every i in 0..@amounts.size { (@amounts[i] is none) == (other.amounts[i] is none) }
 }
