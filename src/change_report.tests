@@ -1,6 +1,7 @@
 import ./analysis { Analysis }
 import ./map_pairs { map_pair }
 import ./pattern_file
+import ./printed_tables { last_numbers, rows_under }
 import ./sketch { sketch }
 
 // Reads a sketch, and gives its regions these guesses in turn.
@@ -112,21 +113,11 @@ test "stacks that only touch are from different runs, and one that grew is not" 
     .ends_with("0\n\nMemory in use changed nowhere.\n\nNo address changed its purpose.\n")
 }
 
-// The numbers at the end of each row of a printed table, by the words before them.
-fn printed_rows(lines: [Str], columns: Size) -> Map<Text, List<Int>> {
-  var rows = Map<Text, List<Int>>()
-  for line in lines {
-    words = line.words().list()
-    rows[words[..words.size - columns].join(" ")] = words.last_items(columns)
-      .map(word => word.replace(",", "").to_int() else panic("expected a number"))
-  }
-
-  rows
-}
-
-fn printed_usage(found: Analysis) -> Map<Text, List<Int>> {
-  summary = report.summary(found)
-  printed_rows(summary.cut_text("\n\n").0.lines()[1..], 5)
+// The numbers of each row in a table of purposes, by its purpose and its source.
+fn by_purpose(output: Str, number_count: Size) -> Map<Text, List<Int>> {
+  Map.of(rows_under("PURPOSE", output), row => {
+    (row[..row.size - number_count].join(" "), last_numbers(row, number_count))
+  })
 }
 
 fn analyzed(entries: [Entry]) -> Analysis {
@@ -141,10 +132,10 @@ test "as printed, before plus change is now, and the places add up to the total"
   for seed in 0..300 {
     pair = map_pair(seed)
     (before, now) = (analyzed(pair.0), analyzed(pair.1))
-    (old_rows, new_rows) = (printed_usage(before), printed_usage(now))
+    old_rows = by_purpose(report.summary(before), 5)
+    new_rows = by_purpose(report.summary(now), 5)
     text = sections(before.entries, now.entries)
-    parts = text.split_text("\n\n").list()
-    change_rows = printed_rows(parts[0].lines()[2..], 6)
+    change_rows = by_purpose(text, 6)
 
     var expected = Map<Text, List<Int>>()
     for name in old_rows.keys() + new_rows.keys() {
@@ -157,10 +148,9 @@ test "as printed, before plus change is now, and the places add up to the total"
     }
 
     expect change_rows == expected
-    if parts[1].starts_with("The maps are from different runs") { continue }
+    if text.contains("\n\nThe maps are from different runs") { continue }
 
-    place_lines = parts[1].lines()
-    place_rows = printed_rows(place_lines[min(2, place_lines.size)..], 3).values()
+    place_rows = rows_under("ADDRESSES", text).map(row => last_numbers(row, 3))
     expect place_rows.all(numbers => numbers[0] + numbers[2] == numbers[1])
     expect place_rows.sum(numbers => numbers[2]) == change_rows["total (KiB)"][5]
   }

@@ -1,6 +1,7 @@
 // The claims stop at the analysis, so these tests read the printed report back and compare the two.
 import random
 import ./pattern_file
+import ./printed_tables { rows_under }
 import ./sketch { sketch }
 
 // Shapes that the built-in patterns read in several ways, with many close calls.
@@ -25,12 +26,11 @@ fn random_analysis(seed: Int) -> Analysis {
   analysis.analyze(regions, pattern_file.builtin(), 1 + rng.below(6), rng.below(25))
 }
 
-// Splits a table's row where there are two spaces or more.
-fn cells(line: Str) -> List<Text> {
-  line.split_text("  ").filter(cell => not cell.is_blank()).map(cell => "{cell.trim()}")
+// The summary's rows, between its heading and its total.
+fn purpose_rows(found: Analysis) -> List<List<Text>> {
+  rows = rows_under("PURPOSE", summary(found))
+  copy rows[..rows.size - 1]
 }
-
-fn sorted_rows(lines: [Str]) -> List<List<Text>> { lines.map(cells).sorted() }
 
 fn purpose(found: Analysis, at: Int) -> Text {
   match found.entries[at].region.label {
@@ -67,9 +67,7 @@ test "each purpose's row has just the regions that were read that way" {
       expected.push([name, "{origin}"] + amounts(found, members))
     }
 
-    lines = summary(found)
-    rows = lines.cut_text("\n\n").0.lines()
-    expect sorted_rows(rows[1..rows.size - 1]) == expected.sorted()
+    expect purpose_rows(found).sorted() == expected.sorted()
   }
 }
 
@@ -95,7 +93,7 @@ test "every rival is printed, with its regions and how far it's behind" {
 
     text = summary(found)
     expect text.contains("No other reading comes close.") == expected.is_empty()
-    expect sorted_rows((text.cut_text("BEHIND\n").1 else "").lines()) == expected.sorted()
+    expect rows_under("READ AS", text).sorted() == expected.sorted()
   }
 }
 
@@ -126,7 +124,7 @@ test "the printed stacks are those of the reading, and any mismatch is told" {
 test "the listing gives each region its purpose and its rivals" {
   for seed in 0..200 {
     found = random_analysis(seed)
-    rows = listing(found, pattern_file.builtin()).lines()[1..].map(cells)
+    rows = rows_under("ADDRESSES", listing(found, pattern_file.builtin()))
     expect rows.map(each => each[5]) == positions(found).map(at => purpose(found, at))
     for at, rivals in found.rivals {
       expect rows[at][6].split_text("; or ").list()[1..].map(part => "{part}")
@@ -144,28 +142,15 @@ fn csv_rows(found: Analysis) -> List<List<Text>> {
   copy rows[1..]
 }
 
-// The summary's rows, between its heading and its total. A purpose may have runs of spaces, so it's
-// whatever comes before the last six words.
-fn table_rows(found: Analysis) -> List<List<Text>> {
-  text = summary(found)
-  lines = text.cut_text("\n\n").0.lines()
-  lines[1..lines.size - 1].map(line => {
-    var rest = line, fields = List<Text>()
-    for _ in 0..6 {
-      (before, word) = rest.cut_last(' ')
-      fields.insert(0, (word else panic("a row has seven cells")).replace(",", ""))
-      rest = before.trim_end()
-    }
-
-    fields.insert(0, rest)
-    fields
-  })
+// The summary's rows, without the commas in their numbers.
+fn plain_rows(found: Analysis) -> List<List<Text>> {
+  purpose_rows(found).map(each => copy each[..2] + each[2..].map(cell => cell.replace(",", "")))
 }
 
 test "the CSV has the summary's rows, in the same order" {
   for seed in 0..200 {
     found = random_analysis(seed)
-    expect csv_rows(found) == table_rows(found)
+    expect csv_rows(found) == plain_rows(found)
   }
 }
 
@@ -179,7 +164,7 @@ fn analysis_of_names(names: [Text]) -> Analysis {
 
 test "the CSV has the summary's rows, whatever the purposes are called" (names: List<Text>) {
   found = analysis_of_names(names)
-  expect csv_rows(found) == table_rows(found)
+  expect csv_rows(found) == plain_rows(found)
 }
 
 test "no pair of awkward characters breaks a line of CSV, or is spelled otherwise there" {
@@ -203,7 +188,7 @@ test "no pair of awkward characters breaks a line of CSV, or is spelled otherwis
   ]
   found = analysis_of_names(awkward.flat_map(first => awkward.map(second => first + second)))
   expect csv_rows(found).size == awkward.size * awkward.size
-  expect csv_rows(found) == table_rows(found)
+  expect csv_rows(found) == plain_rows(found)
 }
 
 test "the cautions are just the summary's mismatch and its close rivals" {

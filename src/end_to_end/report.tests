@@ -1,6 +1,7 @@
 // The report on one map: its table, the thread check, close rivals and --regions.
 import server/scenarios { CommandResult, run_command, write_file }
 import ../main { with_tool }
+import ../printed_tables { last_numbers, rows_under }
 import ../sketch { smaps_text }
 import ../threads
 import ./samples { doubtful_map, may_be_cut, stack_at_top }
@@ -42,16 +43,8 @@ type Pages = Int where 0 <= it <= 40
 data Piece { shape: Shape, resident: Pages, swapped: Pages, is_heap: Bool, has_gap: Bool }
 type Pieces = List<Piece> where 1 <= it.size <= 12
 
-// Adds up the last five columns of the printed rows that begin this way.
-fn printed_sums(rows: [Str], prefix: Str) -> List<Int> {
-  var sums = List.filled(5, 0)
-  for row in rows.filter(row => row.starts_with(prefix)) {
-    for column, cell in row.words().list().last_items(5) {
-      sums[column] += cell.replace(",", "").to_int() else panic("expected a number")
-    }
-  }
-
-  sums
+fn column_sums(rows: [List<Text>]) -> List<Int> {
+  List.filled_by(5, column => rows.sum(row => last_numbers(row, 5)[column]))
 }
 
 test "the printed rows add up to the map, whatever is guessed" (
@@ -74,10 +67,10 @@ test "the printed rows add up to the map, whatever is guessed" (
 
   with_tool(() => {
     output = run_command("--threads {thread_count}", input: smaps_text(map)).stdout
-    rows = output.cut_text("\n\n").0.lines()
-    expect printed_sums(rows[1..rows.size - 1], "") == whole
-    expect printed_sums(rows, "total") == whole
-    expect printed_sums(rows, "main heap") == heap
+    rows = rows_under("PURPOSE", output)
+    expect column_sums(rows[..rows.size - 1]) == whole
+    expect column_sums(rows.filter(row => row[0] == "total (KiB)")) == whole
+    expect column_sums(rows.filter(row => row[0] == "main heap")) == heap
   })
 }
 
