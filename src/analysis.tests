@@ -179,7 +179,7 @@ test "a lock at the edge of an arena or a stack doesn't draw in its neighbor" {
 test "pieces above a guard are one stack, even at the size of one that has its guard inside" {
   map = "---p 4, rw-p {each(1024, 2048, 8192)} flag=nh, rw-p 4 flag=nh flag=lo"
   expect guesses(map) == "stacks stacks stacks"
-  expect verdict("{map}, ", 2) == :agrees
+  expect verdict(map, 2) == :agrees
 }
 
 test "locked pieces that wouldn't be an arena or a guarded stack aren't taken for one" {
@@ -254,36 +254,39 @@ test "a buffer doesn't take the guard of the stack above it" {
   expect guesses("---p 4, rw-p 5000 rss=5000, ---p 4, rw-p 8192") == "- buffers stacks stacks"
 }
 
-const pair = "---p 4, rw-p 300 rss=8, "
+const pair = "---p 4, rw-p 300 rss=8"
 
+fn repeated(map: Str, count: Size) -> Text { List.filled(count, "{map}").join(", ") }
+
+// Checks a sketch against the thread count, with a main stack added above it.
 fn verdict(map: Str, thread_count: threads.Count) -> threads.Verdict {
-  regions = sketch("{map}gap 4, rw-p 132 label=[stack]")
+  regions = sketch("{map}, gap 4, rw-p 132 label=[stack]")
   analyze(regions, pattern_file.builtin(), thread_count, 10).thread_check.verdict()
 }
 
 // One stack in place of a fenced buffer costs 10 points, and so do two, so no tilt gives just one.
 test "any number of touching pairs can be stacks" {
   pairs = each(2..=6)
-  for stacks in 0..=pairs { expect verdict(pair.repeat(pairs), 1 + stacks) == :agrees }
-  expect verdict(pair.repeat(pairs), pairs + 3) == :missing(2)
+  for stacks in 0..=pairs { expect verdict(repeated(pair, pairs), 1 + stacks) == :agrees }
+  expect verdict(repeated(pair, pairs), pairs + 3) == :missing(2)
 }
 
 // With the second region full, one stack costs 10 points, and two cost 15.
 test "calls of two stacks and of one are combined" {
-  group = "{pair}---p 4, rw-p 300 rss={each(8, 300)}, gap 4, "
-  for stacks in 0..=8 { expect verdict(group.repeat(4), 1 + stacks) == :agrees }
+  group = "{pair}, ---p 4, rw-p 300 rss={each(8, 300)}, gap 4"
+  for stacks in 0..=8 { expect verdict(repeated(group, 4), 1 + stacks) == :agrees }
 }
 
 test "a region may be one stack or several, as the count says" {
-  map = "---p 4, rw-p 24588 flag=nh, "
+  map = "---p 4, rw-p 24588 flag=nh"
   expect verdict(map, each(2, 4)) == :agrees
   expect verdict(map, 3) == :extra(1)
 }
 
 // Each of the larger regions may be one stack or twelve.
 test "the count is met beside 32,000 mapped files, as it is without them" {
-  twelve = "---p 4, rw-p 24624 rss=8 flag=nh, "
-  doubts = pair.repeat(4) + twelve + pair + twelve + pair + twelve.repeat(5)
-  files = "r--p 4 label=/data, ".repeat(each(0, 32_000))
-  expect verdict(files + doubts, 69) == :agrees
+  twelve = "---p 4, rw-p 24624 rss=8 flag=nh"
+  doubts = "{repeated(pair, 4)}, {twelve}, {pair}, {twelve}, {pair}, {repeated(twelve, 5)}"
+  map = each(doubts, "{repeated("r--p 4 label=/data", 32_000)}, {doubts}")
+  expect verdict(map, 69) == :agrees
 }
