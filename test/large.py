@@ -7,16 +7,10 @@ import os
 import subprocess
 import sys
 
-pairs = int(sys.argv[1]) if len(sys.argv) > 1 else 65_530 // 2
+from helpers import MAX_REGIONS, Region, write_map
 
-with open("large.smaps", "w") as smaps:
-    address = 0x1000_0000_1000
-    for permissions, size, resident in [("---p", 4, 0), ("rw-p", 300, 8)] * pairs:
-        end = address + size * 1024
-        smaps.write(f"{address:x}-{end:x} {permissions} 00000000 00:00 0\nSize: {size} kB\n")
-        smaps.write(f"Rss: {resident} kB\n" + "Other:                 0 kB\n" * 21)
-        smaps.write("Swap: 0 kB\nVmFlags: mr mw me\n")
-        address = end
+pairs = int(sys.argv[1]) if len(sys.argv) > 1 else MAX_REGIONS // 2
+write_map("large.smaps", [Region(4, "---p"), Region(300, resident=8)] * pairs, first_page=1)
 
 # Stacks come cheapest in twos here, so one of these counts needs the search for single close calls.
 for threads in [pairs // 3, pairs // 3 + 1]:

@@ -5,14 +5,13 @@ import io
 import os
 import subprocess
 
-count = 65_530
+from helpers import MAX_REGIONS, Region, write_map
+
+count = MAX_REGIONS
 names = [f'[anon:pool {n}, the "hot" one]' for n in range(count)]
 
-with open("named.smaps", "w") as smaps:
-    for n, name in enumerate(names):
-        start = 0x1000_0000_0000 + (n << 30)
-        smaps.write(f"{start:x}-{start + (1 << 30):x} rw-p 00000000 00:00 0    {name}\n")
-        smaps.write(f"Rss: {4 * n} kB\nSwap: 8 kB\n")
+regions = [Region(1 << 20, resident=4 * n, swapped=8, label=name) for n, name in enumerate(names)]
+write_map("named.smaps", regions)
 
 output = subprocess.check_output([os.environ["PROGRAM"], "named.smaps", "--csv"], timeout=60)
 assert b"\r" not in output and output.count(b"\n") == count + 1

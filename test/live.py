@@ -3,21 +3,21 @@
 import os
 import platform
 import re
-import shutil
 import subprocess
-import sys
 from pathlib import Path
 
-if not shutil.which("cc") or platform.libc_ver()[0] != "glibc":
-    Path(os.environ["SKIP_FILE"]).write_text("this needs a C compiler and glibc")
-    sys.exit(0)
+from helpers import compile_or_skip, skip
+
+if platform.libc_ver()[0] != "glibc":
+    skip("this needs glibc")
+
+compile_or_skip("laser", "-pthread")
 
 
 def anonmap(*arguments):
     return subprocess.check_output([os.environ["PROGRAM"], *map(str, arguments)], text=True)
 
 
-subprocess.check_call(["cc", "-pthread", "-o", "laser", Path(__file__).with_name("laser.c")])
 with subprocess.Popen("./laser", stdin=subprocess.PIPE, stdout=subprocess.PIPE, text=True) as laser:
     truth = []
     while (line := laser.stdout.readline()) != "ready\n":

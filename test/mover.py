@@ -2,17 +2,12 @@
 """Runs the built program on a real process that moves a buffer while its map is being read."""
 import os
 import re
-import shutil
 import subprocess
-import sys
-from pathlib import Path
 from subprocess import PIPE
 
-if not shutil.which("cc"):
-    Path(os.environ["SKIP_FILE"]).write_text("this needs a C compiler")
-    sys.exit(0)
+from helpers import compile_or_skip
 
-subprocess.check_call(["cc", "-o", "mover", Path(__file__).with_name("mover.c")])
+compile_or_skip("mover")
 
 
 def read(process):

@@ -2,16 +2,11 @@
 """Runs the built program on a real process that calls exec while its map is being read."""
 import os
 import re
-import shutil
 import subprocess
-import sys
-from pathlib import Path
 
-if not shutil.which("cc"):
-    Path(os.environ["SKIP_FILE"]).write_text("this needs a C compiler")
-    sys.exit(0)
+from helpers import compile_or_skip
 
-subprocess.check_call(["cc", "-o", "restarts", Path(__file__).with_name("restarts.c")])
+compile_or_skip("restarts")
 
 # The delays are spread so that some fall inside the read, on a fast machine or a slow one.
 for delay in [1000 << doublings for doublings in range(9)]:
