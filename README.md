@@ -1,93 +1,85 @@
 # anonmap
 
-Says what a Linux process's unlabeled memory is probably for: thread stacks, allocator pools,
-generated code, large buffers and so on. It matches runs of regions in `/proc/PID/smaps` against
-patterns that you can edit, picks the best consistent reading, and checks it against the thread count.
+anonmap is a command for Linux that says what a process's memory is probably for. A program can report
+a small heap and yet occupy gigabytes, mostly in regions that have no name. anonmap reads the process's
+map, `/proc/PID/smaps`, and recognizes thread stacks, allocator pools, generated code and large buffers
+by their shapes and their neighbors. It picks the best consistent reading, checks it against the thread
+count, and shows how much memory each purpose reserves and how much it uses.
 
-Build it with `stet build -o tmp/anonmap`, and put that file on your PATH. Here `$$` is your shell:
+The purposes are guesses, from patterns that you can edit. It's proved that every mapped byte is counted
+once, and that a label from the kernel beats a guess. That the guesses are good is only tested. The last
+two sections say [where it can mislead](#where-it-can-mislead), and
+[just what's proved](#whats-proved-and-whats-only-tested).
 
-    anonmap --pid $$                  # a running process
-    anonmap --pid $$ --regions        # every region too, with the evidence for its purpose
-    anonmap --pid $$ --csv            # just the table, for a spreadsheet
+## A first report
 
-    anonmap --pid $$ --save > saved   # its thread count and its map, to read later or elsewhere
-    anonmap saved
-    anonmap --pid $$ --since saved    # what has changed since then
+In this folder, build the program and run it on the small map that comes with it:
 
-    cat /proc/$$/smaps > saved.smaps  # a map from a machine that doesn't have this tool
-    grep Threads /proc/$$/status
-    anonmap saved.smaps --threads 1
+    stet build -o tmp/anonmap
+    export PATH="$PWD/tmp:$PATH"
+    anonmap sample.map
 
-A saved map's first line may be `Threads: COUNT`, which `--threads` overrides. A process whose main
-thread has exited is refused, so give `--pid` the id of a running thread, from `/proc/PID/task`.
-
-It exits with 0 after a report, even one with a mismatch or a warning, with 2 if it can't use its
-options or its input, and with 3 if output was lost. If a process exits while `cat` saves its map, the
-copy just ends early, so there's a warning for any map that lacks its main stack.
-
-## Reading the report
-
-This is an idle Java program, with some rows left out. Amounts are in KiB.
+It prints this report, in which amounts are in KiB:
 
     PURPOSE            SOURCE  REGIONS     MAPPED   RESERVED  RESIDENT  SWAPPED
-    mapped files       kernel       78    165,104    133,208    31,896        0
-    allocator pools    guess        60  2,841,416  2,837,524     3,892        0
-    thread stacks      guess        36     18,460     17,956       504        0
-    generated code     guess         6    245,760    245,332       428        0
-    large buffers      guess         3     37,504     37,224       280        0
+    large buffers      guess         1    262,148     62,148   200,000        0
+    allocator pools    guess         2     65,536     46,036    18,000    1,500
+    generated code     guess         1      1,024        596       428        0
+    mapped files       kernel        1        400         88       312        0
     main heap          kernel        1        284        184       100        0
-    unknown            -             6        164         88        76        0
-    total (KiB)                    205  3,315,244  3,277,144    38,100        0
+    thread stacks      guess         4     16,392     16,336        56        0
+    main stack         kernel        1        132        120        12        0
+    unknown            -             1          8          4         4        0
+    bare reservations  guess         1  2,097,152  2,097,152         0        0
+    total (KiB)                     13  2,443,076  2,222,664   218,912    1,500
 
-    Of 3.2 GiB mapped, 37.2 MiB is in use (resident or swapped), and 3.1 GiB is only reserved.
+    Of 2.3 GiB mapped, 215.2 MiB is in use (resident or swapped), and 2.1 GiB is only reserved.
 
-    Threads: 19. Stacks: 19 (1 labeled, 18 guessed). They agree.
+    Threads: 3. Stacks: 3 (1 labeled, 2 guessed). They agree.
 
     Close rivals, and how many points their shapes score behind:
-    READ AS          COULD BE           REGIONS  MAPPED  RESERVED  RESIDENT  SWAPPED  BEHIND
-    allocator pools  large buffers            6  18,540    16,980     1,560        0  3 to 8
-    large buffers    allocator pools          1  32,768    32,768         0        0       2
+    READ AS        COULD BE         REGIONS   MAPPED  RESERVED  RESIDENT  SWAPPED  BEHIND
+    large buffers  allocator pools        1  262,148    62,148   200,000        0      10
 
-- MAPPED is RESERVED + RESIDENT + SWAPPED. RESERVED is where the kernel counts no page for this process.
-  There usually is none, but a driver's pages aren't counted even when they're there.
-- Each match scores points, and the matches that score the most without overlapping are picked. If
-  they have too many or too few stacks, stacks lose or gain up to 10 points to settle close calls.
+- SOURCE says whether the kernel labeled the regions, or their purpose is a guess.
+- MAPPED is all of the address space, and is RESERVED + RESIDENT + SWAPPED. RESERVED is where the kernel
+  counts no page for this process. There usually is none, but a driver's pages aren't counted even when
+  they're there.
+- Each match of a pattern scores points, and the matches that score the most without overlapping are
+  picked. If they have too many or too few stacks for the thread count, stacks lose or gain up to 10
+  points to settle close calls. A count that still disagrees is reported as a mismatch.
 - A rival is another purpose that a region has in a reading at most 10 points behind, or `--margin N`.
   A negative number means that the shapes favor the rival, and the thread count outweighed them. A
   region with two rivals is in two of these rows.
 
-## Where it can mislead
+## Reading your own process
 
-- **Memory that moves.** A running process isn't paused, so a read is only trusted if a second look, at
-  `/proc/PID/maps`, finds regions at just the same addresses. If they don't add up to the process's
-  VmSize, 60 more looks have to agree. After ten tries, the report comes with a warning that memory may
-  be missed or counted twice. Only addresses are compared, so pages can still come and go, and a move
-  that's undone between two looks isn't seen. Very fast moves could still fool every look in the same
-  way. `--save` warns as it saves, but the file doesn't keep the warning, and a map that `cat` saved had
-  no second look. A process whose regions overlap in all ten reads is refused.
-- **A driver's memory.** The map doesn't count the pages of a region marked `pf` or `io`, such as a
-  frame grabber's ring. If RESERVED comes to 1,024 KiB or more in those regions, a warning gives the
-  amount. The numbers don't change, and the map can't say how much of it is in use. There's no warning
-  for less, for a driver that sets neither flag, or for a map without VmFlags.
-- **Locked pages.** `mlock` splits a region. Touching `nr` pieces that would be a 64M arena but for
-  their locks are all "allocator pools", and `nh` pieces that would be a guarded stack are one stack.
-  REGIONS counts each piece. Of every two that meet, one has to be locked, and they need the same
-  permissions and no label. So pieces are read one by one if `mprotect` or a name split them, or after
-  a fork, which drops the locks. So are other kinds of pool, and stacks before Linux 6.7, which lack `nh`.
-- **The main stack.** Only one piece of a split main stack has the label. Every unlabeled `gd` region
-  that's joined to it through touching `gd` regions is "main stack" too, whatever its permissions, in a
-  row of its own as a guess. A gap ends that, so a piece beyond an unmapped page may be read as a buffer.
-- **Pools that look like a buffer.** The kernel can merge an allocator's chunks into one region of any
-  size. So a large buffer of 16M or more, without guards around it, has "allocator pools" as a rival,
-  even if it really is a buffer. A smaller one may be pools with no such rival, and a `--margin` below
-  10 can hide it.
-- **Unusual stacks.** A stack with no guard or a very large one may be read as a buffer, and so may a
-  stack of over 1G. The only sign may be a mismatch with the thread count.
-- **Pages that are mapped twice.** A page that one process maps twice counts twice, as it does in the
-  kernel's Rss. Some ring buffers do that, and so does Java's ZGC.
+Give `--pid` the id of a running process. Here `$$` is your shell:
 
-The rules for locked pages, pools and the main stack are in the built-in patterns, and all but the one
-for pools need VmFlags. A pattern file that was printed before they were added doesn't have them.
+    anonmap --pid $$                  # the report
+    anonmap --pid $$ --regions        # every region too, with the evidence for its purpose
+
+A process whose main thread has exited is refused, so give `--pid` the id of a running thread, from
+`/proc/PID/task`.
+
+You can save a process's thread count and its map, and read them later or elsewhere:
+
+    anonmap --pid $$ --save > saved
+    anonmap saved
+
+On a machine that doesn't have this tool, copy the map and note the thread count:
+
+    cat /proc/$$/smaps > saved.smaps
+    grep Threads /proc/$$/status
+    anonmap saved.smaps --threads 1
+
+A saved map's first line may be `Threads: COUNT`, which `--threads` overrides. If a process exits while
+`cat` saves its map, the copy just ends early, so there's a warning for any map that lacks its main stack.
+
+Warnings go to standard error. The program exits with 0 after a report, even one with a mismatch or a
+warning, with 2 if it can't use its options or its input, and with 3 if output was lost.
+
+A map of 65,530 regions, Linux's default limit, takes under a second, and so does comparing two.
 
 ## Hunting a leak
 
@@ -167,6 +159,46 @@ To chart a program over days, keep a file from each:
 
 The top of the printed file, [src/builtin.patterns](src/builtin.patterns), describes the format.
 
+## Where it can mislead
+
+A guess is still a guess. The kernel merges neighboring regions that are alike, and a merged region
+gets one purpose. These cases need particular care:
+
+- **Memory that moves.** A running process isn't paused, so a read is only trusted if a second look, at
+  `/proc/PID/maps`, finds regions at just the same addresses. If they don't add up to the process's
+  VmSize, 60 more looks have to agree. After ten tries, the report comes with a warning that memory may
+  be missed or counted twice. Only addresses are compared, so pages can still come and go, and a move
+  that's undone between two looks isn't seen. Very fast moves could still fool every look in the same
+  way. `--save` warns as it saves, but the file doesn't keep the warning, and a map that `cat` saved had
+  no second look. A process whose regions overlap in all ten reads is refused.
+- **A driver's memory.** The map doesn't count the pages of a region marked `pf` or `io`, such as a
+  frame grabber's ring. If RESERVED comes to 1,024 KiB or more in those regions, a warning gives the
+  amount. The numbers don't change, and the map can't say how much of it is in use. There's no warning
+  for less, for a driver that sets neither flag, or for a map without VmFlags.
+- **Locked pages.** `mlock` splits a region. Touching `nr` pieces that would be a 64M arena but for
+  their locks are all "allocator pools", and `nh` pieces that would be a guarded stack are one stack.
+  REGIONS counts each piece. Of every two that meet, one has to be locked, and they need the same
+  permissions and no label. So pieces are read one by one if `mprotect` or a name split them, or after
+  a fork, which drops the locks. So are other kinds of pool, and stacks before Linux 6.7, which lack `nh`.
+- **The main stack.** Only one piece of a split main stack has the label. Every unlabeled `gd` region
+  that's joined to it through touching `gd` regions is "main stack" too, whatever its permissions, in a
+  row of its own as a guess. A gap ends that, so a piece beyond an unmapped page may be read as a buffer.
+- **Pools that look like a buffer.** The kernel can merge an allocator's chunks into one region of any
+  size. So a large buffer of 16M or more, without guards around it, has "allocator pools" as a rival,
+  even if it really is a buffer. A smaller one may be pools with no such rival, and a `--margin` below
+  10 can hide it.
+- **Unusual stacks.** A stack with no guard or a very large one may be read as a buffer, and so may a
+  stack of over 1G. The only sign may be a mismatch with the thread count.
+- **Buffers that look like a stack.** A buffer of a round size, such as 8M, that's fenced by a guard page
+  on each side may be read as a thread's stack, with no rival. Here too, the only sign may be a mismatch.
+- **Memory from `/dev/zero`.** Private memory that's mapped from `/dev/zero` has that path as its label,
+  so it counts as "mapped files", though no file holds it.
+- **Pages that are mapped twice.** A page that one process maps twice counts twice, as it does in the
+  kernel's Rss. Some ring buffers do that, and so does Java's ZGC.
+
+The rules for locked pages, pools and the main stack are in the built-in patterns, and all but the one
+for pools need VmFlags. A pattern file that was printed before they were added doesn't have them.
+
 ## What's proved, and what's only tested
 
 These rules are proved for any map and any patterns, unless the program crashes. They're about what it
@@ -212,29 +244,28 @@ works out. **That it prints those answers correctly is only tested.**
 The proofs take what a map and a pattern mean from [src/smaps_rules.stet](src/smaps_rules.stet) and
 [src/pattern_rules.stet](src/pattern_rules.stet).
 
-Only tested:
+These things are only tested:
+
 - **Printing.** The report, the changes and the CSV are read back and checked. That includes that the CSV
   has the report's rows in its order, one to a line, and that a mismatch and rivals go to standard error.
 - **Other damage.** A good map is accepted. One is refused if an amount is too large for its region, if
   a region has lost its first line, or if its thread count is bad. Maps are also cut at each byte, and
   have each line lost or doubled.
-- **Other input.** Reading a pattern file and finding its mistakes, telling which purpose a label means,
-  and reading /proc, even while the process calls exec or moves memory.
+- **Other input.** Tests cover reading a pattern file and finding its mistakes, telling which purpose a
+  label means, and reading /proc, even while the process calls exec or moves memory.
 - **Close calls.** The thread count changes only close calls, and is met when they can meet it. That, and
   the rivals' exact points and order, are compared with trying every reading of small maps.
 - **The two maps of `--since`.** A damaged older map stops the comparison, each map gets its own report
-  and thread count, and they're subtracted the right way round. Also which regions make a place, its
-  purposes, the order of rows, and telling different runs apart.
-- **A saved map's report** is the one that `--pid` would have given.
-- **The built-in patterns,** on shapes from real programs and on a live C program that knows the answers.
-  That includes what they make of generated locks, large buffers and pieces of the main stack.
-  Swapped memory, and the Size of an old kernel's stack, are tested only on maps that the tests wrote.
+  and thread count, and they're subtracted the right way round. Tests also cover which regions make a
+  place, its purposes, the order of rows, and telling different runs apart.
+- **Saved maps.** A saved map's report is the one that `--pid` would have given.
+- **The built-in patterns.** They're tried on shapes from real programs, and on a live C program that
+  knows the answers. That includes what they make of generated locks, large buffers and pieces of the
+  main stack. Swapped memory, and the Size of an old kernel's stack, are tested only on maps that the
+  tests wrote.
 
-Checked as it runs: no region has more memory in use than its size, and no sum overflows.
+As it runs, the program checks that no region has more memory in use than its size, and that no sum
+overflows.
 
 No proof says that a map is a true picture of its process. A saved map that has lost whole regions is
 accepted, with a warning only if `[stack]` was among them.
-
-A guess is still a guess. The kernel merges neighboring regions that are alike, and a merged region
-gets one purpose. A map of 65,530 regions, Linux's default limit, takes under a second, and so does
-comparing two.

@@ -6,6 +6,17 @@ import ../sketch { smaps_text }
 import ../threads
 import ./samples { doubtful_map, may_be_cut, stack_at_top }
 
+const readme: Str = embed "../../README.md"
+const sample_map: Str = embed "../../sample.map"
+
+test "the first report in README.md is what its sample gives" with scenarios {
+  with_tool(() => {
+    output = run_command("", input: sample_map)
+    expect (output.exit_code, output.stderr) == (0, "")
+    expect readme.replace("\n    ", "\n").contains("\n\n{output.stdout}\n")
+  })
+}
+
 test "shows each category, with the most used first" with scenarios {
   input = smaps_text(
     "r-xp 400 rss=100 label=/bin/laser, gap 4, rw-p 132 rss=120 swap=12 label=[heap], gap 4,"
