@@ -46,6 +46,7 @@ fn csv_text(rows: [List<Text>]) -> Text {
   // A writer `for_people` would change a purpose that looks like a formula.
   var writer = csv.Writer.for_programs(',', line_ending: :lf)
   for at, cells in rows {
+    // Writing a row leaves the writer's settings alone.
     invariant not writer.escapes_formulas() and writer.separator_byte() == ','
 
     // The rows that have been written so far read back.
